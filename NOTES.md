@@ -1,0 +1,19 @@
+# Notes
+
+## Open questions about the spec
+- **What if nobody has gained ground at the station?** It's a draw.
+- **May a pivot land on the passenger whom it nudges?** No, since a step needs clear floor. It
+  nudges someone beside the landing, so a nudge never decides whether a step is legal.
+- **Does "everyone" in a bend include the couple?** Yes. It doesn't include luggage.
+- **Which side are the windows on?** Both. Each bend is announced with the side that it sways to.
+
+## Rules that must always hold
+1. I can offer a step exactly when it brings both of us onto clear floor, and so can my partner.
+2. The embrace never breaks, and we never stand on a passenger, on luggage or outside the corridor.
+3. The step that happens is one of the two that the leader offered, and then the lead changes hands.
+4. A leader forfeits exactly when there aren't two legal steps. Otherwise the dance goes on to the
+   station, and whoever has gained ground there wins.
+5. Nobody in the crowd vanishes or appears, and luggage never moves.
+6. My partner really searches, from nothing but what I can see, and `why` shows the very sequence
+   that it acted on.
+7. A typing mistake or a question never costs me a turn.
