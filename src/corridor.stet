@@ -1,0 +1,76 @@
+// The corridor's floor, and the crowd that stands on it.
+
+pub const length = 19
+pub const width = 3
+
+// These are directions on the printed plan, which has the observation deck on the left.
+pub table Direction | columns: Int | rows: Int {
+  up                | 0            | -1
+  dining            | 1            | 0
+  down              | 0            | 1
+  deck              | -1           | 0
+}
+
+pub table Direction.clockwise(self) -> Direction {
+  :up     => :dining
+  :dining => :down
+  :down   => :deck
+  :deck   => :up
+}
+
+pub fn Direction.opposite(self) -> Direction { @clockwise().clockwise() }
+
+// A square may lie outside the corridor, as the end of an illegal step can.
+pub data Square { column: Int, row: Int }
+
+pub fn Square.toward(self, direction: Direction, distance: Int = 1) -> Square {
+  Square { column: @column + direction.columns * distance, row: @row + direction.rows * distance }
+}
+
+pub fn Square.is_inside(self) -> Bool { 0 <= @column < length and 0 <= @row < width }
+
+// A passenger's `preferred` direction is the first that they try when they're nudged.
+pub table Occupant | symbol: Char | preferred: Direction? {
+  floor            | '.'          | none
+  luggage          | '#'          | none
+  cook             | 'c'          | :dining
+  tourist          | 't'          | :deck
+  nun              | 'n'          | :up
+  major            | 'm'          | :down
+}
+
+pub fn Occupant.is_passenger(self) -> Bool { @preferred is not none }
+
+// Everything in the corridor but the couple.
+pub type Crowd { cells: [Occupant; length * width] }
+
+pub fn Crowd.new() -> Crowd { Crowd { cells: [Occupant.floor; length * width] } }
+
+fn index(square: Square) -> Int {
+  require square.is_inside()
+
+  square.row * length + square.column
+}
+
+// Returns none outside the corridor.
+pub fn Crowd.at(self, square: Square) -> Occupant? {
+  if square.is_inside() { @cells[index(square)] } else { none }
+}
+
+pub fn Crowd.is_clear(self, square: Square) -> Bool { @at(square) == :floor }
+
+pub fn Crowd.has_passenger(self, square: Square) -> Bool {
+  @at(square) is some(occupant) and occupant.is_passenger()
+}
+
+pub fn Crowd.place(edit self, square: Square, occupant: Occupant) {
+  require @is_clear(square)
+
+  @cells[index(square)] = occupant
+}
+
+pub fn Crowd.move_passenger(edit self, from: Square, to: Square) {
+  require @has_passenger(from), @is_clear(to)
+
+  @cells.swap(index(from), index(to))
+}
