@@ -1,0 +1,82 @@
+// The embrace, and where each step takes it. Nothing here looks at the crowd.
+import ./corridor { Direction, Square }
+
+pub type Dancer = you | partner
+
+pub fn Dancer.other(self) -> Dancer {
+  if self is :you { :partner } else { :you }
+}
+
+pub type Foot = left | right
+
+pub fn Foot.other(self) -> Foot {
+  if self is :left { :right } else { :left }
+}
+
+// How a step turns the leader, with respect to the side that the free foot is on.
+pub type Turning = straight | toward | away
+
+// The leader goes `forward` squares toward the follower, and `sideways` squares toward the free
+// foot's side. The weight shifts once on each beat, so two beats leave the same foot free.
+pub table Step | forward: Int | sideways: Int | turning: Turning | beats: Int {
+  walk         | 1            | 0             | :straight        | 1
+  run          | 2            | 0             | :straight        | 2
+  side         | 0            | 1             | :straight        | 2
+  back         | -1           | 1             | :straight        | 2
+  pivot        | 0            | 0             | :toward          | 2
+  giro         | 1            | 1             | :away            | 1
+  ocho         | 1            | -1            | :toward          | 1
+}
+
+// In a pivot of any kind, one dancer swings around the other. This is the one who swings.
+pub table Step.swinger(self, leader: Dancer) -> Dancer? {
+  :walk or :run or :side or :back | _ => none
+  :pivot                          | _ => leader.other()
+  :giro or :ocho                  | _ => leader
+}
+
+// The partner's square and foot follow from yours, so a broken embrace can't be written down.
+pub data Couple { your_square: Square, your_facing: Direction, your_foot: Foot }
+
+pub fn Couple.square(self, dancer: Dancer) -> Square {
+  if dancer is :you { @your_square } else { @your_square.toward(@your_facing) }
+}
+
+pub fn Couple.facing(self, dancer: Dancer) -> Direction {
+  if dancer is :you { @your_facing } else { @your_facing.opposite() }
+}
+
+pub fn Couple.free_foot(self, dancer: Dancer) -> Foot {
+  if dancer is :you { @your_foot } else { @your_foot.other() }
+}
+
+// The dancers mirror each other, so both free feet are on this side.
+pub fn Couple.free_side(self) -> Direction {
+  right = @your_facing.clockwise()
+  if @your_foot is :right { right } else { right.opposite() }
+}
+
+pub fn Couple.dancer_at(self, square: Square) -> Dancer? {
+  if square == @square(:you) { :you } else if square == @square(:partner) { :partner } else { none }
+}
+
+pub fn Couple.after(self, step: Step, leader: Dancer) -> Couple {
+  ahead = @facing(leader)
+  side = @free_side()
+  square = @square(leader).toward(ahead, step.forward).toward(side, step.sideways)
+  facing = match step.turning {
+    :straight => ahead
+    :toward => side
+    :away => side.opposite()
+  }
+
+  your_foot = if step.beats == 1 { @your_foot.other() } else { @your_foot }
+  match leader {
+    :you => Couple { your_square: square, your_facing: facing, your_foot }
+    :partner => Couple {
+      your_square: square.toward(facing),
+      your_facing: facing.opposite(),
+      your_foot,
+    }
+  }
+}
