@@ -1,6 +1,7 @@
 // The rules of the dance. A Dance is the whole position, and both dancers can see all of it.
 import ./corridor { Crowd }
 import ./couple { Couple, Dancer, Step }
+import ./jostle { Nudge }
 
 pub const turns = 16
 pub const start_column = corridor.length / 2
@@ -49,8 +50,17 @@ pub fn Dance.ending(self) -> Ending? {
   if Step.all.count(step => @is_legal(step)) < 2 { :forfeit(@leader()) } else { none }
 }
 
+pub fn Dance.nudge_by(self, step: Step) -> Nudge? {
+  jostle.nudge_by(step, @leader(), @couple, @crowd)
+}
+
 pub fn Dance.after(self, step: Step) -> Dance {
   require not @is_at_station(), @is_legal(step)
 
-  Dance { crowd: @crowd, couple: @couple.after(step, @leader()), turn: @turn + 1 }
+  var crowd = @crowd
+  if @nudge_by(step) is some(nudge) {
+    crowd.move_passenger(nudge.from, nudge.from.toward(nudge.direction))
+  }
+
+  Dance { crowd, couple: @couple.after(step, @leader()), turn: @turn + 1 }
 }
