@@ -20,6 +20,12 @@ pub table Direction.clockwise(self) -> Direction {
 
 pub fn Direction.opposite(self) -> Direction { @clockwise().clockwise() }
 
+// There are windows along both sides.
+pub table Windows | direction: Direction {
+  top             | :up
+  bottom          | :down
+}
+
 // A square may lie outside the corridor, as the end of an illegal step can.
 pub data Square { column: Int, row: Int }
 

@@ -1,5 +1,5 @@
-// The embrace, and where each step takes it. Nothing here looks at the crowd.
-import ./corridor { Direction, Square }
+// The embrace, and where each step takes it.
+import ./corridor { Crowd, Direction, Square }
 
 pub type Dancer = you | partner
 
@@ -58,6 +58,10 @@ pub fn Couple.free_side(self) -> Direction {
 
 pub fn Couple.dancer_at(self, square: Square) -> Dancer? {
   if square == @square(:you) { :you } else if square == @square(:partner) { :partner } else { none }
+}
+
+pub fn Couple.fits(self, crowd: Crowd) -> Bool {
+  crowd.is_clear(@square(:you)) and crowd.is_clear(@square(:partner))
 }
 
 pub fn Couple.after(self, step: Step, leader: Dancer) -> Couple {

@@ -1,5 +1,5 @@
 // The rules of the dance. A Dance is the whole position, and both dancers can see all of it.
-import ./corridor { Crowd }
+import ./corridor { Crowd, Windows }
 import ./couple { Couple, Dancer, Step }
 import ./jostle { Nudge }
 
@@ -9,18 +9,22 @@ pub const start_column = corridor.length / 2
 // The turn after the last is the arrival at the station.
 pub type Turn = Int where 1 <= it <= turns + 1
 
+// For each turn, the windows that a bend sways everyone toward once its step is danced.
+pub type Bends = [Windows?; turns]
+
 pub type Ending = forfeit(loser: Dancer) | station(winner: Dancer?)
 
-pub type Dance { pub readonly crowd: Crowd, pub readonly couple: Couple, pub readonly turn: Turn }
-
-fn fits(couple: Couple, crowd: Crowd) -> Bool {
-  crowd.is_clear(couple.square(:you)) and crowd.is_clear(couple.square(:partner))
+pub type Dance {
+  pub readonly crowd: Crowd,
+  pub readonly couple: Couple,
+  pub readonly turn: Turn,
+  pub readonly bends: Bends,
 }
 
-pub fn Dance.new(crowd: Crowd, couple: Couple, turn: Turn = 1) -> Dance {
-  require fits(couple, crowd)
+pub fn Dance.new(crowd: Crowd, couple: Couple, bends: Bends, turn: Turn = 1) -> Dance {
+  require couple.fits(crowd)
 
-  Dance { crowd, couple, turn }
+  Dance { crowd, couple, turn, bends }
 }
 
 pub fn Dance.leader(self) -> Dancer {
@@ -36,7 +40,7 @@ pub fn Dance.ground(self, dancer: Dancer) -> Int {
 }
 
 // A run only passes over squares that the couple starts or ends on, so its landing is enough too.
-pub fn Dance.is_legal(self, step: Step) -> Bool { fits(@couple.after(step, @leader()), @crowd) }
+pub fn Dance.is_legal(self, step: Step) -> Bool { @couple.after(step, @leader()).fits(@crowd) }
 
 pub fn Dance.legal_steps(self) -> List<Step> { Step.all.filter(step => @is_legal(step)) }
 
@@ -54,13 +58,21 @@ pub fn Dance.nudge_by(self, step: Step) -> Nudge? {
   jostle.nudge_by(step, @leader(), @couple, @crowd)
 }
 
+pub fn Dance.bend_after(self, turn: Int) -> Windows? {
+  require 1 <= turn <= turns
+
+  @bends[turn - 1]
+}
+
 pub fn Dance.after(self, step: Step) -> Dance {
   require not @is_at_station(), @is_legal(step)
 
-  var crowd = @crowd
+  var crowd = @crowd, couple = @couple.after(step, @leader())
   if @nudge_by(step) is some(nudge) {
     crowd.move_passenger(nudge.from, nudge.from.toward(nudge.direction))
   }
 
-  Dance { crowd, couple: @couple.after(step, @leader()), turn: @turn + 1 }
+  if @bend_after(@turn) is some(windows) { jostle.sway(edit crowd, edit couple, windows) }
+
+  Dance { crowd, couple, turn: @turn + 1, bends: @bends }
 }

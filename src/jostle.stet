@@ -1,5 +1,5 @@
 // The ways that the crowd gets moved about.
-import ./corridor { Crowd, Direction, Occupant, Square }
+import ./corridor { Crowd, Direction, Occupant, Square, Windows }
 import ./couple { Couple, Dancer, Step }
 
 pub data Nudge { passenger: Occupant, from: Square, direction: Direction }
@@ -35,4 +35,24 @@ pub fn nudge_by(step: Step, leader: Dancer, before: Couple, crowd: Crowd) -> Nud
   }
 
   none
+}
+
+// Everyone who has room slides one square toward the windows, nearest first, so that a queue moves
+// together. The couple slides as one, or not at all.
+pub fn sway(edit crowd: Crowd, edit couple: Couple, windows: Windows) {
+  rows = if windows is :top { [1, 2] } else { [1, 0] }
+  swayed = Couple { ..couple, your_square: couple.your_square.toward(windows.direction) }
+  for row in rows {
+    // By now the row that the couple would enter has settled.
+    is_in_row = couple.square(:you).row == row or couple.square(:partner).row == row
+    if is_in_row and swayed.fits(crowd) { couple = swayed }
+
+    for column in 0..corridor.length {
+      from = Square { column, row }
+      to = from.toward(windows.direction)
+      if crowd.has_passenger(from) and is_vacant(to, crowd, couple) {
+        crowd.move_passenger(from, to)
+      }
+    }
+  }
 }

@@ -1,4 +1,5 @@
 import ./sketch { sketch_of, sketched }
+import ./dance
 
 fn after(sketch: Str, step: Step) -> Text { sketch_of(sketched(sketch).after(step)) }
 
@@ -29,4 +30,34 @@ test "a passenger with no room is passed over for the next" {
 test "luggage is never nudged, and other steps nudge nobody" {
   expect after("..#.. .YP.. .....", :pivot) == ".P#.. .Y... ....."
   expect after(".ccc. .YP.c .ccc.", :walk) == ".ccc. ..YPc .ccc."
+}
+
+fn swayed(sketch: Str, windows: Windows) -> Text {
+  before = sketched(sketch)
+  var crowd = copy before.crowd, couple = copy before.couple
+  sway(edit crowd, edit couple, windows)
+  sketch_of(dance.Dance(crowd, couple, before.bends))
+}
+
+test "a bend moves everyone by one square, and leaves the luggage" {
+  expect swayed("c..#. .YP.t n...#", :bottom) == "...#. c...t nYP.#"
+  expect swayed("c..#. .YP.t n...#", :top) == "cYP#t n.... ....#"
+  expect swayed(".YP.c ..... .....", :bottom) == "..... .YP.c ....."
+}
+
+test "a queue sways together, with the couple in it" {
+  expect swayed("cYP.t mnn.. .....", :bottom) == "..... cYP.t mnn.."
+  expect swayed(".cc.. .YP.. .....", :bottom) == "..... .cc.. .YP.."
+  expect swayed("..... ..Y.. ..P..", :top) == "..Y.. ..P.. ....."
+}
+
+test "a couple stays if either dancer is blocked, and holds up whoever is behind" {
+  expect swayed(".cc.. .YP.. ..#..", :bottom) == ".cc.. .YP.. ..#.."
+  expect swayed("..c.. ..Y.. ..P..", :bottom) == "..c.. ..Y.. ..P.."
+}
+
+test "a bend comes after its turn's step and nudge, and only then" {
+  bending = sketched("..c.. .YP.. .....", bend: :bottom).after(:pivot)
+  expect sketch_of(bending) == "..... .P.c. .Y..."
+  expect sketch_of(bending.after(:pivot)) == "..... YP.c. ....."
 }

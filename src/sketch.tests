@@ -1,10 +1,16 @@
 // Lets a test draw a position, and compare one with a drawing. A sketch is three rows with spaces
 // between them. Its first column is `left`, and the rest of the corridor is clear.
-import ./corridor { Crowd, Direction, Occupant, Square }
+import ./corridor { Crowd, Direction, Occupant, Square, Windows }
 import ./couple { Couple, Foot }
-import ./dance { Dance, Turn }
+import ./dance { Bends, Dance, Turn }
 
-pub fn sketched(sketch: Str, your_foot: Foot = :left, turn: Turn = 1, left: Int = 7) -> Dance {
+pub fn sketched(
+  sketch: Str,
+  your_foot: Foot = :left,
+  turn: Turn = 1,
+  left: Int = 7,
+  bend: Windows? = none,
+) -> Dance {
   var crowd = Crowd.new(), dancers = Map<Char, Square>()
   for row, line in sketch.words().list() {
     for offset, symbol in line.char_list() {
@@ -19,7 +25,9 @@ pub fn sketched(sketch: Str, your_foot: Foot = :left, turn: Turn = 1, left: Int 
   your_square = dancers.get('Y') else panic("the sketch has no Y")
   your_facing = Direction.all.first_where(way => dancers.get('P') == your_square.toward(way))
     else panic("the sketch has no P beside Y")
-  Dance(crowd, Couple { your_square, your_facing, your_foot }, turn)
+  var bends: Bends = [none; dance.turns]
+  if bend is not none { bends[turn - 1] = bend }
+  Dance(crowd, Couple { your_square, your_facing, your_foot }, bends, turn)
 }
 
 // Draws the five columns from 7 to 11.
