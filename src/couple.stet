@@ -35,6 +35,15 @@ pub table Step.swinger(self, leader: Dancer) -> Dancer? {
   :giro or :ocho                  | _ => leader
 }
 
+// What a leader puts to the follower.
+pub data Offer { first: Step, second: Step } where first != second
+
+pub fn Offer.has(self, step: Step) -> Bool { step == @first or step == @second }
+
+pub fn Offer.other_than(self, step: Step) -> Step {
+  if step == @first { @second } else { @first }
+}
+
 // The partner's square and foot follow from yours, so a broken embrace can't be written down.
 pub data Couple { your_square: Square, your_facing: Direction, your_foot: Foot }
 

@@ -1,6 +1,6 @@
 // The rules of the dance. A Dance is the whole position, and both dancers can see all of it.
 import ./corridor { Crowd, Windows }
-import ./couple { Couple, Dancer, Step }
+import ./couple { Couple, Dancer, Offer, Step }
 import ./jostle { Nudge }
 
 pub const turns = 16
@@ -43,6 +43,10 @@ pub fn Dance.ground(self, dancer: Dancer) -> Int {
 pub fn Dance.is_legal(self, step: Step) -> Bool { @couple.after(step, @leader()).fits(@crowd) }
 
 pub fn Dance.legal_steps(self) -> List<Step> { Step.all.filter(step => @is_legal(step)) }
+
+pub fn Dance.allows(self, offer: Offer) -> Bool {
+  not @is_at_station() and @is_legal(offer.first) and @is_legal(offer.second)
+}
 
 // Returns none while the dance goes on.
 pub fn Dance.ending(self) -> Ending? {
