@@ -1,0 +1,36 @@
+import ./sketch { sketched }
+
+test "the overview has the turn, the standing, the plan and the bends" {
+  expect overview(sketched("t.#.. .YP.c m...n", turn: 3, bend: :top)).join("\n") == """
+    Turn 3 of 16. You're 1 pace behind.
+           +============================v============================+
+           | .  .  .  .  .  .  .  t  .  #  .  .  .  .  .  .  .  .  . |
+    DECK < | .  .  .  .  .  .  .  . [Y][P] .  c  .  .  .  .  .  .  . | > DINING
+           | .  .  .  .  .  .  .  m  .  .  .  n  .  .  .  .  .  .  . |
+           +============================^============================+
+    Bends: THIS TURN top.
+    """
+}
+
+test "a card shows the gain, the result, the next foot and the nudge" {
+  expect cards(sketched("..c.. .YP.. ....."), [:walk, :pivot]).join("\n") == """
+
+    walk +2         pivot -1
+    . . . . c . .   . . . P . c .
+    . . . . Y P .   . . . Y . . .
+    . . . . . . .   . . . . . . .
+    frees right     frees left
+                    nudges cook
+    """
+}
+
+test "a card warns of a forfeit, and stops at the corridor's end" {
+  expect cards(sketched("#..#. ##YP. .....", left: 0), [:back]).join("\n") == """
+
+    back -2
+      # Y P # . .
+      # # . . . .
+      . . . . . .
+    P FORFEITS
+    """
+}
