@@ -1,0 +1,86 @@
+import random
+import ./corridor { Occupant, Square }
+import ./deal
+import ./sketch { sketched }
+
+test "a move that's out of turn, illegal or not on offer changes nothing" {
+  var game = Game(sketched("..... .YP.c ....."), :novice)
+  start = game
+  expect game.follow(:walk) fails :not_your_choice
+  expect game.lead(Offer { first: :walk, second: :run }) fails :illegal(:run)
+  expect game.lead(Offer { first: :run, second: :walk }) fails :illegal(:run)
+  expect game == start
+
+  _ = game.lead(Offer { first: :walk, second: :side })
+  offer = game.partners_offer() else panic("it's the partner's lead")
+  other = Step.all.first_where(step => not offer.has(step)) else panic("there are seven steps")
+  waiting = game
+  expect game.lead(offer) fails :not_your_lead
+  expect game.follow(other) fails :not_offered(_)
+  expect game == waiting
+}
+
+test "nobody moves after a forfeit" {
+  var game = Game(sketched(".nn.. .YPc. ....."), :novice)
+  expect game.lead(Offer { first: :ocho, second: :walk }) fails :dance_is_over
+  expect game.follow(:ocho) fails :dance_is_over
+}
+
+fn squares() -> List<Square> {
+  List.filled_by(57, index => Square { column: index % 19, row: index / 19 })
+}
+
+fn census(position: Dance) -> List<Int> {
+  Occupant.all.map(occupant => squares().count(square => position.crowd.at(square) == occupant))
+}
+
+fn luggage(position: Dance) -> List<Square> {
+  squares().filter(square => position.crowd.at(square) == :luggage)
+}
+
+// Plays the player's turn by chance.
+fn stumble(edit game: Game, edit rng: random.Rng) -> Exchange {
+  if game.partners_offer() is some(offer) {
+    return game.follow(if rng.chance(0.5) { offer.first } else { offer.second })
+  }
+
+  steps = rng.sample(game.position.legal_steps(), 2)
+  game.lead(Offer { first: steps[0], second: steps[1] })
+}
+
+test "a whole dance keeps the rules, whatever the player does" (number: u32, luck: u32) {
+  start = deal.train(number)
+  var game = Game(start, :novice), rng = random.new(luck)
+  while game.position.ending() is none {
+    before = game.position
+    exchange = stumble(edit game, edit rng)
+    expect before.allows(exchange.offer) and exchange.offer.has(exchange.taken)
+    expect game.position == before.after(exchange.taken)
+    expect game.position.leader() == before.leader().other()
+    expect game.position.couple.fits(game.position.crowd)
+    expect (census(game.position), luggage(game.position)) == (census(start), luggage(start))
+  }
+}
+
+// Plays a whole dance for a player who looks only at the turn in hand.
+fn short_sighted_dance(number: u32, skill: Skill) -> Dance {
+  var game = Game(deal.train(number), skill)
+  while game.position.ending() is none {
+    _ = match game.partners_offer() {
+      some(offer) => game.follow(partner.best_choice(game.position, offer, 1))
+      none => game.lead(partner.best_exchange(game.position, 1).offer)
+    }
+  }
+
+  game.position
+}
+
+test "looking ahead wins most dances" {
+  var wins = 0
+  for number in 0..40 {
+    ending = short_sighted_dance(u32(number), :regular).ending()
+    if ending is some(:forfeit(:you) | :station(some(:partner))) { wins += 1 }
+  }
+
+  expect wins >= 28
+}
