@@ -38,6 +38,10 @@ pub table Step.swinger(self, leader: Dancer) -> Dancer? {
 // What a leader puts to the follower.
 pub data Offer { first: Step, second: Step } where first != second
 
+pub Offer is Shown {
+  fn text(self) -> Text { "{@first} or {@second}" }
+}
+
 pub fn Offer.has(self, step: Step) -> Bool { step == @first or step == @second }
 
 pub fn Offer.other_than(self, step: Step) -> Step {

@@ -1,0 +1,31 @@
+// What the player can type.
+import ./couple { Step }
+
+pub type Keyword = look | quit
+
+pub type Command = keyword(Keyword) | steps(List<Step>) | unknown
+
+// A step goes by its name or its first letter.
+fn parse_step(word: Str) -> Step? {
+  Step.all.first_where(step => word == step.name or word == step.name.first_bytes(1))
+}
+
+// A blank line is a list of no steps.
+pub fn parse(line: Str) -> Command {
+  text = line.lower_ascii().replace(",", " ")
+  if Keyword.from_name(text.trim()) is some(keyword) { return :keyword(keyword) }
+
+  var steps = List<Step>()
+  for word in text.words() {
+    if word == "or" { continue }
+    steps.push(parse_step(word) else return :unknown)
+  }
+
+  :steps(steps)
+}
+
+expect parse(" Quit ") == :keyword(:quit)
+expect parse("walk, or P") == :steps([:walk, :pivot])
+expect parse("w r s b p g o") == :steps(Step.all)
+expect parse("") == :steps([])
+expect parse("walk waltz") == :unknown

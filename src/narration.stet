@@ -1,0 +1,95 @@
+// Tells what has happened, and what the player can do next.
+import ./corridor { Occupant }
+import ./dance { Dance, Ending }
+import ./game { Game, Refusal }
+import ./partner { Exchange }
+import ./view
+
+fn reaction(passenger: Occupant) -> Str {
+  match passenger {
+    :cook => "saves the soup, and staggers"
+    :tourist => "takes your picture, backing"
+    :nun => "forgives you both, and glides"
+    :major => "harrumphs, and retreats"
+    :floor | :luggage => panic("only a passenger is nudged")
+  }
+}
+
+pub fn exchange(danced: Exchange) -> List<Text> {
+  before = danced.before
+  var lines: List<Text> = [
+    match before.leader() {
+      :you => "You offer {danced.offer}. Your partner takes the {danced.taken}."
+      :partner => "You take the {danced.taken}."
+    },
+  ]
+
+  if before.nudge_by(danced.taken) is some(nudge) {
+    lines.push("The {nudge.passenger} {reaction(nudge.passenger)} {view.toward(nudge.direction)}.")
+  }
+
+  if before.bend_after(before.turn) is some(windows) {
+    lines.push("A bend! Everyone who has room sways {view.toward(windows.direction)}.")
+  }
+
+  lines
+}
+
+fn ending(position: Dance, how: Ending) -> List<Text> {
+  match how {
+    :forfeit(loser) => [
+      "{if loser is :you { "You lead" } else { "Your partner leads" }}, but {shortage(position)}.",
+      if loser is :you {
+        "You forfeit, and are towed off to admire the scenery. Your partner wins."
+      } else {
+        "Your partner forfeits with a bow, and will be paying for dinner. You win!"
+      },
+    ]
+    :station(winner) => [
+      "The train pulls into the station. {view.standing(position)}",
+      match winner {
+        some(:you) => "A table for two, and the soup is still hot. You win!"
+        some(:partner) => "The view is magnificent, and you're starving. Your partner wins."
+        none => "All that passion, and you're just where you began. It's a draw."
+      },
+    ]
+  }
+}
+
+fn shortage(position: Dance) -> Text {
+  match position.legal_steps().first() {
+    some(step) => "the {step} is the only legal step"
+    none => "no step is legal"
+  }
+}
+
+// Everything that the player needs for the next decision.
+pub fn scene(game: Game) -> List<Text> {
+  position = game.position
+  if position.ending() is some(how) { return view.plan(position) + ending(position, how) }
+
+  couple = position.couple
+  foot = "Your {couple.free_foot(:you)} foot is free, {view.toward(couple.free_side())}."
+  (lead, steps) = match game.partners_offer() {
+    some(offer) => ("Your partner leads.", copy [offer.first, offer.second][..])
+    none => ("You lead.", position.legal_steps())
+  }
+
+  view.overview(position) + ["{lead} {foot}"] + view.cards(position, steps)
+}
+
+pub fn prompt(game: Game) -> Text {
+  if game.position.ending() is not none { return "Type quit." }
+  if game.partners_offer() is some(offer) { return "Choose {offer}." }
+  "Offer two of: {game.position.legal_steps().map(step => step.name).join(", ")}."
+}
+
+pub fn refusal(reason: Refusal) -> Text {
+  match reason {
+    :dance_is_over => "This dance is over."
+    :not_your_lead => "It's your partner's lead, so name just one step."
+    :not_your_choice => "It's your lead, so name two steps."
+    :illegal(step) => "The {step} wouldn't bring you both onto clear floor."
+    :not_offered(step) => "Your partner didn't offer the {step}."
+  }
+}

@@ -1,0 +1,42 @@
+// Answers each line that the player types. It uses no ports.
+import ./command
+import ./couple { Offer, Step }
+import ./deal
+import ./game { Game }
+import ./narration
+import ./partner { Skill }
+
+pub type Session { train: u32, game: Game, pub readonly has_quit: Bool = false }
+
+pub fn Session.new(train: u32, skill: Skill) -> Session {
+  Session { train, game: Game(deal.train(train), skill) }
+}
+
+pub fn Session.opening(self) -> List<Text> {
+  ["Train {@train}, with a {@game.skill} for a partner.", ""] + narration.scene(@game)
+}
+
+pub fn Session.prompt(self) -> Text { narration.prompt(@game) }
+
+pub fn Session.answer(edit self, line: Str) -> List<Text> {
+  match command.parse(line) {
+    :steps(steps) => @dance(steps) catch reason { [narration.refusal(reason)] }
+    :keyword(:look) => narration.scene(@game)
+    :keyword(:quit) => {
+      @has_quit = true
+      ["Thank you for the dance."]
+    }
+    :unknown => ["That's not a step or a command."]
+  }
+}
+
+fn Session.dance(edit self, steps: [Step]) -> List<Text> {
+  exchange = match steps {
+    [] => return []
+    [step] => @game.follow(step)
+    [first, second] if first != second => @game.lead(Offer { first, second })
+    else => return ["An offer is two different steps, and a choice is one."]
+  }
+
+  narration.exchange(exchange) + [""] + narration.scene(@game)
+}

@@ -1,0 +1,56 @@
+import ./dance { Turn }
+import ./sketch { sketched }
+
+fn dancing(sketch: Str, turn: Turn = 1) -> Session {
+  Session { train: 0, game: Game(sketched(sketch, turn: turn), :novice) }
+}
+
+test "a mistake is explained, and costs no turn" {
+  (line, reply) = each(
+    ("waltz", "That's not a step or a command."),
+    ("walk", "It's your lead, so name two steps."),
+    ("walk w", "An offer is two different steps, and a choice is one."),
+    ("w s b", "An offer is two different steps, and a choice is one."),
+    ("walk run", "The run wouldn't bring you both onto clear floor."),
+  )
+
+  var session = dancing("..... .YP.c .....")
+  before = session
+  expect session.answer(line) == [reply]
+  expect session == before
+}
+
+test "a nudge is told after the choice" {
+  var session = dancing("..c.. .YP.. .....")
+  expect session.answer("pivot walk").first_items(2) == [
+    "You offer pivot or walk. Your partner takes the pivot.",
+    "The cook saves the soup, and staggers toward the dining car.",
+  ]
+
+  expect session.prompt().starts_with("Choose ")
+}
+
+test "a forfeit says what was left, and who wins" {
+  expect dancing(".nn.. .YPc. .....").opening().last_items(2) == [
+    "You lead, but the ocho is the only legal step.",
+    "You forfeit, and are towed off to admire the scenery. Your partner wins.",
+  ]
+}
+
+test "the station says who has gained ground" {
+  (sketch, verdict) = each(
+    ("..... ..YP. .....", "You win!"),
+    ("..... .YP.. .....", "Your partner wins."),
+    ("..P.. ..Y.. .....", "It's a draw."),
+  )
+
+  expect dancing(sketch, turn: 17).opening().join("\n").ends_with(verdict)
+}
+
+test "whatever is typed, the answer fits in 80 columns" (train: u32, lines: List<(Step?, Step)>) {
+  var session = Session(train, :novice)
+  for (first, second) in lines {
+    answer = session.answer("{first?.name else ""} {second}")
+    expect answer.all(line => line.size <= 80)
+  }
+}
