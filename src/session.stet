@@ -5,6 +5,7 @@ import ./deal
 import ./game { Game }
 import ./narration
 import ./partner { Skill }
+import ./why
 
 pub type Session { train: u32, game: Game, pub readonly has_quit: Bool = false }
 
@@ -21,6 +22,7 @@ pub fn Session.prompt(self) -> Text { narration.prompt(@game) }
 pub fn Session.answer(edit self, line: Str) -> List<Text> {
   match command.parse(line) {
     :steps(steps) => @dance(steps) catch reason { [narration.refusal(reason)] }
+    :keyword(:why) => why.explain(@game)
     :keyword(:look) => narration.scene(@game)
     :keyword(:quit) => {
       @has_quit = true

@@ -5,12 +5,13 @@ fn dancing(sketch: Str, turn: Turn = 1) -> Session {
   Session { train: 0, game: Game(sketched(sketch, turn: turn), :novice) }
 }
 
-test "a mistake is explained, and costs no turn" {
+test "a mistake or a question is answered, and costs no turn" {
   (line, reply) = each(
     ("waltz", "That's not a step or a command."),
     ("walk", "It's your lead, so name two steps."),
     ("walk w", "An offer is two different steps, and a choice is one."),
     ("w s b", "An offer is two different steps, and a choice is one."),
+    ("why", "\"I haven't had to decide anything yet. Make me an offer.\""),
     ("walk run", "The run wouldn't bring you both onto clear floor."),
   )
 
@@ -50,7 +51,7 @@ test "the station says who has gained ground" {
 test "whatever is typed, the answer fits in 80 columns" (train: u32, lines: List<(Step?, Step)>) {
   var session = Session(train, :novice)
   for (first, second) in lines {
-    answer = session.answer("{first?.name else ""} {second}")
+    answer = session.answer("{first?.name else ""} {second}") + session.answer("why")
     expect answer.all(line => line.size <= 80)
   }
 }

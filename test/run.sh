@@ -6,6 +6,7 @@ set -eu
 for round in $(seq 16); do
   for first in w r s b p g o; do
     for second in '' w r s b p g o; do echo "$first $second"; done
+    echo why
   done
 done > moves
 
