@@ -2,6 +2,7 @@
 import cli
 import io
 import system
+import ./help
 import ./partner { Skill }
 import ./session { Session }
 
@@ -21,6 +22,7 @@ fn print_lines(lines: [Text]) {
 }
 
 fn play(edit session: Session) {
+  print_lines([help.welcome, ""])
   print_lines(session.opening())
   while not session.has_quit {
     print_lines(["", session.prompt()])

@@ -3,6 +3,7 @@ import ./command
 import ./couple { Offer, Step }
 import ./deal
 import ./game { Game }
+import ./help
 import ./narration
 import ./partner { Skill }
 import ./why
@@ -24,12 +25,20 @@ pub fn Session.answer(edit self, line: Str) -> List<Text> {
     :steps(steps) => @dance(steps) catch reason { [narration.refusal(reason)] }
     :keyword(:why) => why.explain(@game)
     :keyword(:look) => narration.scene(@game)
+    :keyword(:again) => @board_next_train()
+    :keyword(:help) => help.rules.lines().map(rule => copy rule)
     :keyword(:quit) => {
       @has_quit = true
       ["Thank you for the dance."]
     }
-    :unknown => ["That's not a step or a command."]
+    :unknown => ["That's not a step or a command. Type help to see them all."]
   }
+}
+
+fn Session.board_next_train(edit self) -> List<Text> {
+  if @game.position.ending() is none { return ["One doesn't leave in the middle of a tango."] }
+  self = Session(@train +% 1, @game.skill)  // After the highest number comes 0.
+  @opening()
 }
 
 fn Session.dance(edit self, steps: [Step]) -> List<Text> {

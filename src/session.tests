@@ -1,3 +1,4 @@
+import ./corridor { Occupant }
 import ./dance { Turn }
 import ./sketch { sketched }
 
@@ -7,11 +8,12 @@ fn dancing(sketch: Str, turn: Turn = 1) -> Session {
 
 test "a mistake or a question is answered, and costs no turn" {
   (line, reply) = each(
-    ("waltz", "That's not a step or a command."),
+    ("waltz", "That's not a step or a command. Type help to see them all."),
     ("walk", "It's your lead, so name two steps."),
     ("walk w", "An offer is two different steps, and a choice is one."),
     ("w s b", "An offer is two different steps, and a choice is one."),
     ("why", "\"I haven't had to decide anything yet. Make me an offer.\""),
+    ("again", "One doesn't leave in the middle of a tango."),
     ("walk run", "The run wouldn't bring you both onto clear floor."),
   )
 
@@ -53,5 +55,24 @@ test "whatever is typed, the answer fits in 80 columns" (train: u32, lines: List
   for (first, second) in lines {
     answer = session.answer("{first?.name else ""} {second}") + session.answer("why")
     expect answer.all(line => line.size <= 80)
+  }
+}
+
+test "again boards the next train, with the same partner" {
+  var session = dancing(".nn.. .YPc. .....")
+  expect session.answer("again")[0] == "Train 1, with a novice for a partner."
+  expect session == Session(1, :novice)
+}
+
+test "help gives each step's beats and each passenger's letter, in 80 columns" {
+  var session = dancing("..... .YP.. .....")
+  lines = session.answer("help")
+  expect lines.all(line => line.size <= 80) and help.welcome.lines().all(line => line.size <= 80)
+  for step in Step.all {
+    expect lines.any(line => line.starts_with("  {step.name.pad_end(6)} {step.beats} beat"))
+  }
+
+  for passenger in Occupant.all.filter(occupant => occupant.is_passenger()) {
+    expect lines.any(line => line.contains("{passenger.symbol}  {passenger}"))
   }
 }
