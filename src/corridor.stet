@@ -63,7 +63,11 @@ pub fn Crowd.at(self, square: Square) -> Occupant? {
   if square.is_inside() { @cells[index(square)] } else { none }
 }
 
-pub fn Crowd.is_clear(self, square: Square) -> Bool { @at(square) == :floor }
+pub fn Crowd.is_clear(self, square: Square) -> Bool {
+  claim if result { 0 <= square.column < 19 and 0 <= square.row < 3 }
+
+  @at(square) == :floor
+}
 
 pub fn Crowd.has_passenger(self, square: Square) -> Bool {
   @at(square) is some(occupant) and occupant.is_passenger()
@@ -75,8 +79,18 @@ pub fn Crowd.place(edit self, square: Square, occupant: Occupant) {
   @cells[index(square)] = occupant
 }
 
+// Nobody has vanished or appeared, and the luggage is where it was.
+pub spec fn Crowd.is_rearranged_from(self, before: Crowd) -> Bool {
+  (every kind: Occupant { @cells.count_of(kind) == before.cells.count_of(kind) })
+    and every i in 0..length * width { (@cells[i] == :luggage) == (before.cells[i] == :luggage) }
+}
+
 pub fn Crowd.move_passenger(edit self, from: Square, to: Square) {
   require @has_passenger(from), @is_clear(to)
+  claim @is_rearranged_from(old self)
+  claim every square: Square {
+    if square != to and (old self).is_clear(square) { @is_clear(square) }
+  }
 
   @cells.swap(index(from), index(to))
 }

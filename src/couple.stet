@@ -77,7 +77,35 @@ pub fn Couple.fits(self, crowd: Crowd) -> Bool {
   crowd.is_clear(@square(:you)) and crowd.is_clear(@square(:partner))
 }
 
+// How far it is from one square to another, as (forward, toward the free side), for a leader who
+// stands at `lead`, faces `follow` and has `foot` free.
+spec fn shift(from: Square, to: Square, lead: Square, follow: Square, foot: Foot) -> (Int, Int) {
+  (columns, rows) = (to.column - from.column, to.row - from.row)
+  (ahead_columns, ahead_rows) = (follow.column - lead.column, follow.row - lead.row)
+  leftward = columns * ahead_rows - rows * ahead_columns
+  (columns * ahead_columns + rows * ahead_rows, if foot is :left { leftward } else { -leftward })
+}
+
+// The shifts of the leader and the follower, as help describes each step.
+table described_shifts(step: Step) -> ((Int, Int), (Int, Int)) {
+  :walk  => ((1, 0), (1, 0))
+  :run   => ((2, 0), (2, 0))
+  :side  => ((0, 1), (0, 1))
+  :back  => ((-1, 1), (-1, 1))
+  :pivot => ((0, 0), (-1, 1))
+  :giro  => ((1, 1), (0, 0))
+  :ocho  => ((1, -1), (0, 0))
+}
+
 pub fn Couple.after(self, step: Step, leader: Dancer) -> Couple {
+  require @your_square.is_inside()
+  spec lead = @square(leader)
+  spec follow = @square(leader.other())
+  spec foot = @free_foot(leader)
+  claim shift(lead, result.square(leader), lead, follow, foot) == described_shifts(step).0
+  claim shift(follow, result.square(leader.other()), lead, follow, foot) == described_shifts(step).1
+  claim (result.your_foot != @your_foot) == (step is :walk | :giro | :ocho)
+
   ahead = @facing(leader)
   side = @free_side()
   square = @square(leader).toward(ahead, step.forward).toward(side, step.sideways)

@@ -20,6 +20,8 @@ pub type Dance {
   pub readonly turn: Turn,
   pub readonly bends: Bends,
 }
+  // Both dancers are always on clear floor.
+  claim @crowd.is_clear(@couple.square(:you)) and @crowd.is_clear(@couple.square(:partner))
 
 pub fn Dance.new(crowd: Crowd, couple: Couple, bends: Bends, turn: Turn = 1) -> Dance {
   require couple.fits(crowd)
@@ -40,7 +42,13 @@ pub fn Dance.ground(self, dancer: Dancer) -> Int {
 }
 
 // A run only passes over squares that the couple starts or ends on, so its landing is enough too.
-pub fn Dance.is_legal(self, step: Step) -> Bool { @couple.after(step, @leader()).fits(@crowd) }
+pub fn Dance.is_legal(self, step: Step) -> Bool {
+  claim result == every dancer: Dancer {
+    @crowd.at(@couple.after(step, @leader()).square(dancer)) == :floor
+  }
+
+  @couple.after(step, @leader()).fits(@crowd)
+}
 
 pub fn Dance.legal_steps(self) -> List<Step> { Step.all.filter(step => @is_legal(step)) }
 
@@ -50,6 +58,19 @@ pub fn Dance.allows(self, offer: Offer) -> Bool {
 
 // Returns none while the dance goes on.
 pub fn Dance.ending(self) -> Ending? {
+  spec can_offer = any first in Step.all {
+    any second in Step.all { first != second and @is_legal(first) and @is_legal(second) }
+  }
+
+  spec columns = @couple.square(:you).column + @couple.square(:partner).column
+  claim if @turn <= 16 {
+    result == if can_offer { none } else { :forfeit(@leader()) }
+  }
+
+  claim (result == :station(:you)) == (@turn > 16 and columns > 18)
+  claim (result == :station(:partner)) == (@turn > 16 and columns < 18)
+  claim (result == :station(none)) == (@turn > 16 and columns == 18)
+
   if @is_at_station() {
     ground = @ground(:you)
     return :station(if ground > 0 { :you } else if ground < 0 { :partner } else { none })
@@ -70,6 +91,9 @@ pub fn Dance.bend_after(self, turn: Int) -> Windows? {
 
 pub fn Dance.after(self, step: Step) -> Dance {
   require not @is_at_station(), @is_legal(step)
+  claim result.turn == @turn + 1 and result.leader() != @leader() and result.bends == @bends
+  claim result.crowd.is_rearranged_from(@crowd)
+  claim if @bend_after(@turn) is none { result.couple == @couple.after(step, @leader()) }
 
   var crowd = @crowd, couple = @couple.after(step, @leader())
   if @nudge_by(step) is some(nudge) {

@@ -8,8 +8,14 @@ fn is_vacant(square: Square, crowd: Crowd, couple: Couple) -> Bool {
   crowd.is_clear(square) and couple.dancer_at(square) is none
 }
 
+pub spec fn is_possible(nudge: Nudge, crowd: Crowd, couple: Couple) -> Bool {
+  crowd.has_passenger(nudge.from) and is_vacant(nudge.from.toward(nudge.direction), crowd, couple)
+}
+
 // A passenger tries their preferred direction, and then the others, clockwise.
 fn nudge_at(from: Square, crowd: Crowd, couple: Couple) -> Nudge? {
+  claim if result is some(nudge) { is_possible(nudge, crowd, couple) }
+
   passenger = try crowd.at(from)
   var direction = try passenger.preferred
   for _ in Direction.all {
@@ -26,6 +32,8 @@ fn nudge_at(from: Square, crowd: Crowd, couple: Couple) -> Nudge? {
 // A pivot nudges the first passenger who has room, of those next to where the swinging dancer
 // lands: the one who was swung past, the one on the far side, or the one at the dancer's back.
 pub fn nudge_by(step: Step, leader: Dancer, before: Couple, crowd: Crowd) -> Nudge? {
+  claim if result is some(nudge) { is_possible(nudge, crowd, before.after(step, leader)) }
+
   swinger = try step.swinger(leader)
   after = before.after(step, leader)
   landing = after.square(swinger)
@@ -40,6 +48,14 @@ pub fn nudge_by(step: Step, leader: Dancer, before: Couple, crowd: Crowd) -> Nud
 // Everyone who has room slides one square toward the windows, nearest first, so that a queue moves
 // together. The couple slides as one, or not at all.
 pub fn sway(edit crowd: Crowd, edit couple: Couple, windows: Windows) {
+  require couple.fits(crowd)
+  claim couple.fits(crowd) and crowd.is_rearranged_from(old crowd)
+
+  // A bend gives nobody any ground, and leaves the weight where it was.
+  claim couple.your_square.column == (old couple).your_square.column
+  claim couple.your_facing == (old couple).your_facing
+    and couple.your_foot == (old couple).your_foot
+
   rows = if windows is :top { [1, 2] } else { [1, 0] }
   swayed = Couple { ..couple, your_square: couple.your_square.toward(windows.direction) }
   for row in rows {
