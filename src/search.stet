@@ -19,8 +19,31 @@ pub fn appraise(position: Dance) -> Int {
   }
 }
 
+// Whether the leader can be sure of an appraisal of at least `target`, `depth` turns ahead, however
+// the other dancer plays. That takes two legal steps that both secure it.
+pub spec fn can_secure(position: Dance, depth: Int, target: Int) -> Bool {
+  decreases (depth, 1)
+
+  if depth <= 0 or position.ending() is not none { return appraise(position) >= target }
+  securing(position, Step.all, depth, target) >= 2
+}
+
+// Counts the legal steps after which the other dancer, who then leads, can't beat `-target`.
+pub spec fn securing(position: Dance, steps: [Step], depth: Int, target: Int) -> Int {
+  decreases (depth, 0)
+
+  if depth <= 0 or position.is_at_station() { return 0 }
+  steps.count(
+    step => position.is_legal(step) and not can_secure(position.after(step), depth - 1, 1 - target)
+  )
+}
+
 // What a position is worth to its leader, `depth` turns ahead.
 pub fn score(position: Dance, depth: Size) -> Int {
+  claim every target in 1 - unbeatable..=unbeatable {
+    (result >= target) == can_secure(position, depth, target)
+  }
+
   score_between(position, depth, -unbeatable, unbeatable)
 }
 
@@ -34,16 +57,55 @@ pub fn score_step(position: Dance, step: Step, depth: Size) -> Int {
 // This is alpha-beta pruning, on the second-best step. A score outside `low..=high` can't change
 // the caller's decision, so all that's reported of one is which side it falls on.
 fn score_between(position: Dance, depth: Size, low: Int, high: Int) -> Int {
+  claim every target in low + 1..=high { (result >= target) == can_secure(position, depth, target) }
+
   if depth == 0 or position.ending() is not none { return appraise(position) }
 
+  proof takes_two_steps(position, depth)
   var best = low, second = low
-  for step in Step.all {
+  for tried, step in Step.all {
+    invariant low <= second <= best
+    invariant every target in low + 1..=high {
+      (best >= target) == (securing(position, Step.all[..tried], depth, target) >= 1)
+        and (second >= target) == (securing(position, Step.all[..tried], depth, target) >= 2)
+    }
+
     if not position.is_legal(step) { continue }
     worth = -score_between(position.after(step), depth - 1, -high, -second)
     second = max(second, min(best, worth))
     best = max(best, worth)
-    if second >= high { return second }
+    if second >= high {
+      prove every target in low + 1..=high {
+        securing(position, Step.all[..tried + 1], depth, target) >= 2
+      }
+
+      prove every target in low + 1..=high { securing(position, Step.all, depth, target) >= 2 } by {
+        more_steps_secure_more(position, Step.all, tried + 1, depth, target)
+      }
+
+      prove every target in low + 1..=high { can_secure(position, depth, target) }
+      return second
+    }
   }
 
   second
+}
+
+proof fn takes_two_steps(position: Dance, depth: Int) {
+  require depth >= 1, position.ending() is none
+  claim every target: Int {
+    can_secure(position, depth, target) == (securing(position, Step.all, depth, target) >= 2)
+  }
+}
+
+proof fn more_steps_secure_more(
+  position: Dance,
+  steps: [Step],
+  tried: Int,
+  depth: Int,
+  target: Int,
+) {
+  require 0 <= tried <= steps.size
+  claim securing(position, steps[..tried], depth, target)
+    <= securing(position, steps, depth, target)
 }
