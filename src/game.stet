@@ -15,6 +15,12 @@ pub type Game {
   pub readonly skill: Skill,
   pub readonly plan: Plan?,  // The plan behind the partner's latest choice and offer.
 }
+  // When the partner leads, its plan has an offer for this very position.
+  claim if @position.leader() is :partner and @position.ending() is none {
+    @plan is some(plan)
+      and plan.chose.exchanges.size >= 2
+      and plan.chose.exchanges[1].before == @position
+  }
 
 pub fn Game.new(position: Dance, skill: Skill) -> Game {
   require position.leader() is :you
@@ -24,6 +30,9 @@ pub fn Game.new(position: Dance, skill: Skill) -> Game {
 
 // Returns none unless it's the partner's lead.
 pub fn Game.partners_offer(self) -> Offer? {
+  claim (result is not none) == (@position.leader() is :partner and @position.ending() is none)
+  claim if result is some(offer) { @position.allows(offer) }
+
   if @position.leader() is :you or @position.ending() is not none { return none }
   plan = @plan else panic("the partner plans before it leads")
   plan.chose.exchanges[1].offer
@@ -31,6 +40,15 @@ pub fn Game.partners_offer(self) -> Offer? {
 
 // The player offers, and the partner chooses.
 pub fn Game.lead(edit self, offer: Offer) -> Exchange {
+  spec before = old @position
+  claim succeeds == (before.leader() is :you and before.allows(offer))
+  claim if succeeds {
+    offer.has(result.taken) and @position == before.after(result.taken)
+  }
+
+  claim if succeeds { result.before == before and result.offer == offer }
+  claim if fails { self == old self }
+
   if @position.ending() is not none { fail Refusal.dance_is_over }
   if @position.leader() is :partner { fail Refusal.not_your_lead }
   if not @position.is_legal(offer.first) { fail Refusal.illegal(offer.first) }
@@ -45,11 +63,18 @@ pub fn Game.lead(edit self, offer: Offer) -> Exchange {
 
 // The player chooses from the partner's offer.
 pub fn Game.follow(edit self, step: Step) -> Exchange {
+  claim succeeds == ((old self).partners_offer() is some(offered) and offered.has(step))
+  claim if succeeds {
+    @position == (old @position).after(step) and result.taken == step
+  }
+
+  claim if fails { self == old self }
+
   if @position.ending() is not none { fail Refusal.dance_is_over }
   offer = @partners_offer() else fail Refusal.not_your_choice
   if not offer.has(step) { fail Refusal.not_offered(step) }
 
-  exchange = Exchange { before: @position, offer, taken: step }
+  exchange = Exchange(@position, offer, step)
   @position = exchange.after()
   exchange
 }

@@ -50,6 +50,9 @@ pub fn score(position: Dance, depth: Size) -> Int {
 // What it's worth to the leader if this step happens, where `depth` counts the step's own turn.
 pub fn score_step(position: Dance, step: Step, depth: Size) -> Int {
   require depth >= 1
+  claim every target in 1 - unbeatable..=unbeatable {
+    (result >= target) == not can_secure(position.after(step), depth - 1, 1 - target)
+  }
 
   -score(position.after(step), depth - 1)
 }
