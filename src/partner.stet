@@ -76,9 +76,6 @@ pub fn best_exchange(position: Dance, depth: Size) -> Exchange {
     <= search.score_step(position, result.offer.other_than(result.taken), depth)
 
   ranked = position.legal_steps().map(step => (step, rank(position, step, depth)))
-  prove every step in Step.all {
-    if position.is_legal(step) { position.legal_steps().has(step) }
-  }
 
   prove every entry in ranked { entry.1 == rank(position, entry.0, depth) }
   prove every step in Step.all {

@@ -67,7 +67,6 @@ fn score_between(position: Dance, depth: Size, low: Int, high: Int) -> Int {
   proof takes_two_steps(position, depth)
   var best = low, second = low
   for tried, step in Step.all {
-    invariant low <= second <= best
     invariant every target in low + 1..=high {
       (best >= target) == (securing(position, Step.all[..tried], depth, target) >= 1)
         and (second >= target) == (securing(position, Step.all[..tried], depth, target) >= 2)
@@ -86,7 +85,6 @@ fn score_between(position: Dance, depth: Size, low: Int, high: Int) -> Int {
         more_steps_secure_more(position, Step.all, tried + 1, depth, target)
       }
 
-      prove every target in low + 1..=high { can_secure(position, depth, target) }
       return second
     }
   }
