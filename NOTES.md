@@ -17,3 +17,16 @@
 6. My partner really searches, from nothing but what I can see, and `why` shows the very sequence
    that it acted on.
 7. A typing mistake or a question never costs me a turn.
+
+## Other rules
+The game's `help` (src/help.stet) gives the steps, the nudges and the bends.
+- You always lead first, so your partner leads last.
+- The corridor is 19 squares long. Its ends are walls, and reaching one doesn't end the dance.
+- A couple that's boxed in on arrival doesn't forfeit, since nobody has to lead.
+- Each train has 16 passengers, 4 trunks by the windows, and 3 or 4 bends on alternating sides.
+- A train is only dealt if you start with at least four legal steps, and best play keeps it within a
+  pace of level for six turns. The partner's skill doesn't affect the deal.
+- The partner thinks once a round, when you offer, so one `why` covers its choice and its next offer.
+  You may ask before you choose, even though that gives away your best reply.
+- The partner lists its two steps in the usual order, and not by which it prefers.
+- The end of the input ends the program quietly, with exit code 0, as `quit` does.

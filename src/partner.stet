@@ -115,7 +115,7 @@ fn foresee(opening: Exchange, depth: Size) -> Line {
   line
 }
 
-pub fn plan(position: Dance, offer: Offer, skill: Skill) -> Plan {
+pub fn plan(position: Dance, offer: Offer, skill: Skill) -> Plan uses nothing {
   require position.allows(offer)
   claim is_unbroken(result.chose)
   claim result.chose.exchanges[0].before == position and result.chose.exchanges[0].offer == offer
