@@ -2,6 +2,7 @@
 import ./couple { Offer, Step }
 import ./dance { Dance }
 import ./partner { Exchange, Plan, Skill }
+import ./search
 
 pub type Refusal =
   | dance_is_over
@@ -48,6 +49,12 @@ pub fn Game.lead(edit self, offer: Offer) -> Exchange {
 
   claim if succeeds { result.before == before and result.offer == offer }
   claim if fails { self == old self }
+
+  // The partner never takes the step that its search says is better for the player.
+  claim if succeeds {
+    search.score_step(before, result.taken, @skill.depth)
+      <= search.score_step(before, offer.other_than(result.taken), @skill.depth)
+  }
 
   if @position.ending() is not none { fail Refusal.dance_is_over }
   if @position.leader() is :partner { fail Refusal.not_your_lead }
