@@ -73,6 +73,13 @@ pub fn Couple.dancer_at(self, square: Square) -> Dancer? {
   if square == @square(:you) { :you } else if square == @square(:partner) { :partner } else { none }
 }
 
+pub fn Couple.slid(self, direction: Direction) -> Couple {
+  claim every dancer: Dancer { result.square(dancer) == @square(dancer).toward(direction) }
+  claim result.your_foot == @your_foot
+
+  Couple { ..self, your_square: @your_square.toward(direction) }
+}
+
 pub fn Couple.fits(self, crowd: Crowd) -> Bool {
   crowd.is_clear(@square(:you)) and crowd.is_clear(@square(:partner))
 }

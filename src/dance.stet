@@ -30,6 +30,8 @@ pub fn Dance.new(crowd: Crowd, couple: Couple, bends: Bends, turn: Turn = 1) -> 
 }
 
 pub fn Dance.leader(self) -> Dancer {
+  claim if @turn == 1 { result is :you }
+
   if @turn % 2 == 1 { :you } else { :partner }
 }
 
@@ -93,7 +95,14 @@ pub fn Dance.after(self, step: Step) -> Dance {
   require not @is_at_station(), @is_legal(step)
   claim result.turn == @turn + 1 and result.leader() != @leader() and result.bends == @bends
   claim result.crowd.is_rearranged_from(@crowd)
-  claim if @bend_after(@turn) is none { result.couple == @couple.after(step, @leader()) }
+
+  // The chosen step happens. A bend may then slide the couple a row, but it gives no ground.
+  spec stepped = @couple.after(step, @leader())
+  claim result.couple == stepped
+    or (@bends[@turn - 1] is some(windows) and result.couple == stepped.slid(windows.direction))
+  claim every dancer: Dancer {
+    result.couple.square(dancer).column == stepped.square(dancer).column
+  }
 
   var crowd = @crowd, couple = @couple.after(step, @leader())
   if @nudge_by(step) is some(nudge) {

@@ -24,6 +24,15 @@ test "a step moves the couple, and passes the lead" {
   expect sketch_of(next.after(:run)) == "..... YP... ....."
 }
 
+test "on a turn with a bend, the step still happens, and only the step gains ground" {
+  step = each(Step.all)
+  calm = sketched("..... .YP.. .....").after(step)
+  bent = sketched("..... .YP.. .....", bend: each(:top, :bottom)).after(step)
+  expect bent.ground(:you) == calm.ground(:you)
+  expect bent.couple.your_facing == calm.couple.your_facing
+  expect bent.couple.your_foot == calm.couple.your_foot
+}
+
 test "a leader with fewer than two steps forfeits, whatever ground they have" {
   expect sketched(".nn.. .YPc. .....", left: 14).ending() == :forfeit(:you)
   expect sketched(".nn.. cYP.. .....", turn: 2).ending() == :forfeit(:partner)

@@ -52,12 +52,13 @@ pub fn sway(edit crowd: Crowd, edit couple: Couple, windows: Windows) {
   claim couple.fits(crowd) and crowd.is_rearranged_from(old crowd)
 
   // A bend gives nobody any ground, and leaves the weight where it was.
+  claim couple == old couple or couple == (old couple).slid(windows.direction)
   claim couple.your_square.column == (old couple).your_square.column
   claim couple.your_facing == (old couple).your_facing
     and couple.your_foot == (old couple).your_foot
 
   rows = if windows is :top { [1, 2] } else { [1, 0] }
-  swayed = Couple { ..couple, your_square: couple.your_square.toward(windows.direction) }
+  swayed = couple.slid(windows.direction)
   for row in rows {
     // By now the row that the couple would enter has settled.
     is_in_row = couple.square(:you).row == row or couple.square(:partner).row == row
