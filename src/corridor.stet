@@ -85,12 +85,21 @@ pub spec fn Crowd.is_rearranged_from(self, before: Crowd) -> Bool {
     and every i in 0..length * width { (@cells[i] == :luggage) == (before.cells[i] == :luggage) }
 }
 
+// Whoever stood at `from` is now at `to`, and nobody else has moved.
+pub spec fn Crowd.is_moved_from(self, before: Crowd, from: Square, to: Square) -> Bool {
+  @at(from) == :floor and @at(to) == before.at(from) and every square: Square {
+    if square != from and square != to { @at(square) == before.at(square) }
+  }
+}
+
 pub fn Crowd.move_passenger(edit self, from: Square, to: Square) {
   require @has_passenger(from), @is_clear(to)
   claim @is_rearranged_from(old self)
   claim every square: Square {
     if square != to and (old self).is_clear(square) { @is_clear(square) }
   }
+
+  claim @is_moved_from(old self, from, to)
 
   @cells.swap(index(from), index(to))
 }

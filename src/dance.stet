@@ -85,6 +85,21 @@ pub fn Dance.nudge_by(self, step: Step) -> Nudge? {
   jostle.nudge_by(step, @leader(), @couple, @crowd)
 }
 
+// The crowd once this step is danced, before any bend.
+fn Dance.nudged_crowd(self, step: Step) -> Crowd {
+  claim match @nudge_by(step) {
+    some(nudge) => result.is_moved_from(@crowd, nudge.from, nudge.from.toward(nudge.direction))
+    none => result == @crowd
+  }
+
+  var crowd = @crowd
+  if @nudge_by(step) is some(nudge) {
+    crowd.move_passenger(nudge.from, nudge.from.toward(nudge.direction))
+  }
+
+  crowd
+}
+
 pub fn Dance.bend_after(self, turn: Int) -> Windows? {
   require 1 <= turn <= turns
 
@@ -104,11 +119,15 @@ pub fn Dance.after(self, step: Step) -> Dance {
     result.couple.square(dancer).column == stepped.square(dancer).column
   }
 
-  var crowd = @crowd, couple = @couple.after(step, @leader())
-  if @nudge_by(step) is some(nudge) {
-    crowd.move_passenger(nudge.from, nudge.from.toward(nudge.direction))
+  // The nudge comes first and then the bend, and nothing else moves anyone.
+  spec nudged = @nudged_crowd(step)
+  claim match @bends[@turn - 1] {
+    some(windows) => result.couple == jostle.swayed_couple(nudged, stepped, windows)
+      and jostle.is_swayed(result.crowd, nudged, stepped, windows)
+    none => result.couple == stepped and result.crowd == nudged
   }
 
+  var crowd = @nudged_crowd(step), couple = @couple.after(step, @leader())
   if @bend_after(@turn) is some(windows) { jostle.sway(edit crowd, edit couple, windows) }
 
   Dance { crowd, couple, turn: @turn + 1, bends: @bends }

@@ -45,31 +45,151 @@ pub fn nudge_by(step: Step, leader: Dancer, before: Couple, crowd: Crowd) -> Nud
   none
 }
 
+// The square of a column that's `distance` rows from these windows.
+spec fn from_windows(windows: Windows, column: Int, distance: Int) -> Square {
+  Square { column, row: if windows is :top { distance } else { 2 - distance } }
+}
+
+// Whether a bend carries a passenger from this column's middle row to the windows.
+spec fn leaves_middle(crowd: Crowd, couple: Couple, windows: Windows, column: Int) -> Bool {
+  crowd.has_passenger(from_windows(windows, column, 1))
+    and is_vacant(from_windows(windows, column, 0), crowd, couple)
+}
+
+// Whether the next square toward the windows is clear of the crowd, or its passenger sways too.
+spec fn has_room(crowd: Crowd, couple: Couple, windows: Windows, square: Square) -> Bool {
+  near = from_windows(windows, square.column, 0)
+  middle = from_windows(windows, square.column, 1)
+  if square == near { return false }
+  if square == middle { return crowd.is_clear(near) }
+  crowd.is_clear(middle) or leaves_middle(crowd, couple, windows, square.column)
+}
+
+// Where a bend leaves the couple.
+pub spec fn swayed_couple(crowd: Crowd, couple: Couple, windows: Windows) -> Couple {
+  is_carried = has_room(crowd, couple, windows, couple.square(:you))
+    and has_room(crowd, couple, windows, couple.square(:partner))
+  if is_carried { couple.slid(windows.direction) } else { couple }
+}
+
+// Whether each passenger who has room is one square nearer the windows in `after`, and everyone
+// else is where they were.
+pub spec fn is_swayed(after: Crowd, crowd: Crowd, couple: Couple, windows: Windows) -> Bool {
+  every column in 0..corridor.length { is_column_swayed(after, crowd, couple, windows, column) }
+}
+
+spec fn is_column_swayed(
+  after: Crowd,
+  crowd: Crowd,
+  couple: Couple,
+  windows: Windows,
+  column: Int,
+) -> Bool {
+  near = from_windows(windows, column, 0)
+  middle = from_windows(windows, column, 1)
+  far = from_windows(windows, column, 2)
+  middle_moves = leaves_middle(crowd, couple, windows, column)
+  far_moves = crowd.has_passenger(far)
+    and has_room(crowd, couple, windows, far)
+    and swayed_couple(crowd, couple, windows).dancer_at(middle) is none
+  after.at(near) == crowd.at(if middle_moves { middle } else { near })
+    and after.at(middle)
+      == (if far_moves { crowd.at(far) } else if middle_moves { :floor } else { crowd.at(middle) })
+    and after.at(far) == (if far_moves { :floor } else { crowd.at(far) })
+}
+
+// What's on a square once the passengers in one row have tried to sway.
+spec fn after_row(
+  crowd: Crowd,
+  couple: Couple,
+  windows: Windows,
+  row: Int,
+  square: Square,
+) -> Occupant? {
+  from = Square { column: square.column, row }
+  to = Square { column: square.column, row: row + windows.direction.rows }
+  if not crowd.has_passenger(from) or not is_vacant(to, crowd, couple) { return crowd.at(square) }
+  if square == from { :floor } else if square == to { crowd.at(from) } else { crowd.at(square) }
+}
+
+// Sways whoever is in one row. The row that they'd enter has to have settled.
+fn sway_row(edit crowd: Crowd, edit couple: Couple, windows: Windows, row: Int) {
+  require couple.fits(crowd), 0 <= row < corridor.width
+  claim couple.fits(crowd) and crowd.is_rearranged_from(old crowd)
+  spec slid = (old couple).slid(windows.direction)
+  spec was_in_row = (old couple).square(:you).row == row or (old couple).square(:partner).row == row
+  claim couple == if was_in_row and slid.fits(old crowd) { slid } else { old couple }
+  claim every square: Square {
+    crowd.at(square) == after_row(old crowd, couple, windows, row, square)
+  }
+
+  swayed = couple.slid(windows.direction)
+  is_in_row = couple.square(:you).row == row or couple.square(:partner).row == row
+  if is_in_row and swayed.fits(crowd) { couple = swayed }
+
+  for column in 0..corridor.length {
+    invariant every square: Square {
+      crowd.at(square)
+        == if square.column < column {
+          after_row(old crowd, couple, windows, row, square)
+        } else {
+          (old crowd).at(square)
+        }
+    }
+
+    from = Square { column, row }
+    to = from.toward(windows.direction)
+    if crowd.has_passenger(from) and is_vacant(to, crowd, couple) { crowd.move_passenger(from, to) }
+  }
+}
+
 // Everyone who has room slides one square toward the windows, nearest first, so that a queue moves
 // together. The couple slides as one, or not at all.
 pub fn sway(edit crowd: Crowd, edit couple: Couple, windows: Windows) {
   require couple.fits(crowd)
   claim couple.fits(crowd) and crowd.is_rearranged_from(old crowd)
+  claim couple == swayed_couple(old crowd, old couple, windows)
+  claim is_swayed(crowd, old crowd, old couple, windows)
 
   // A bend gives nobody any ground, and leaves the weight where it was.
-  claim couple == old couple or couple == (old couple).slid(windows.direction)
   claim couple.your_square.column == (old couple).your_square.column
   claim couple.your_facing == (old couple).your_facing
     and couple.your_foot == (old couple).your_foot
 
-  rows = if windows is :top { [1, 2] } else { [1, 0] }
-  swayed = couple.slid(windows.direction)
-  for row in rows {
-    // By now the row that the couple would enter has settled.
-    is_in_row = couple.square(:you).row == row or couple.square(:partner).row == row
-    if is_in_row and swayed.fits(crowd) { couple = swayed }
+  sway_row(edit crowd, edit couple, windows, 1)
+  spec halfway = crowd
+  spec halfway_couple = couple
+  sway_row(edit crowd, edit couple, windows, if windows is :top { 2 } else { 0 })
 
-    for column in 0..corridor.length {
-      from = Square { column, row }
-      to = from.toward(windows.direction)
-      if crowd.has_passenger(from) and is_vacant(to, crowd, couple) {
-        crowd.move_passenger(from, to)
-      }
+  prove couple == swayed_couple(old crowd, old couple, windows) by {
+    cases windows
+    cases (old couple).your_facing
+    cases (old couple).your_square.row
+  }
+
+  prove every column in 0..corridor.length {
+    is_column_swayed(crowd, old crowd, old couple, windows, column)
+  } by {
+    spec near = from_windows(windows, column, 0)
+    spec middle = from_windows(windows, column, 1)
+    spec far = from_windows(windows, column, 2)
+    spec moves = leaves_middle(old crowd, old couple, windows, column)
+    prove if (old crowd).has_passenger(middle) {
+      (halfway_couple.dancer_at(near) is none) == ((old couple).dancer_at(near) is none)
+    } by {
+      cases windows
     }
+
+    prove halfway.at(near) == (old crowd).at(if moves { middle } else { near }) by { cases windows }
+    prove halfway.at(middle) == (if moves { :floor } else { (old crowd).at(middle) }) by {
+      cases windows
+    }
+
+    prove halfway.at(far) == (old crowd).at(far) by { cases windows }
+    prove crowd.at(near) == halfway.at(near) by { cases windows }
+    prove crowd.at(middle) == after_row(halfway, couple, windows, far.row, middle)
+    prove crowd.at(far) == after_row(halfway, couple, windows, far.row, far)
+    prove has_room(old crowd, old couple, windows, far) == halfway.is_clear(middle)
+    cases windows
   }
 }
