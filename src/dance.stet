@@ -82,6 +82,8 @@ pub fn Dance.ending(self) -> Ending? {
 }
 
 pub fn Dance.nudge_by(self, step: Step) -> Nudge? {
+  claim result == jostle.described_nudge(step, @leader(), @couple, @crowd)
+
   jostle.nudge_by(step, @leader(), @couple, @crowd)
 }
 

@@ -12,9 +12,47 @@ pub spec fn is_possible(nudge: Nudge, crowd: Crowd, couple: Couple) -> Bool {
   crowd.has_passenger(nudge.from) and is_vacant(nudge.from.toward(nudge.direction), crowd, couple)
 }
 
+// The ways that each passenger tries to move, in order, as help describes them.
+table described_ways(occupant: Occupant) -> [Direction; 4]? {
+  :cook              => [:dining, :down, :deck, :up]
+  :tourist           => [:deck, :up, :dining, :down]
+  :nun               => [:up, :dining, :down, :deck]
+  :major             => [:down, :deck, :up, :dining]
+  :floor or :luggage => none
+}
+
+// The nudge of whoever is at `from`, if that's a passenger who has room.
+spec fn first_way_out(from: Square, crowd: Crowd, couple: Couple) -> Nudge? {
+  passenger = try crowd.at(from)
+  ways = try described_ways(passenger)
+  direction = try ways.first_where(way => is_vacant(from.toward(way), crowd, couple))
+  Nudge { passenger, from, direction }
+}
+
+// The square that's as far from `origin` as `to` is from `from`, in the same direction.
+spec fn offset(origin: Square, from: Square, to: Square) -> Square {
+  Square { column: origin.column + to.column - from.column, row: origin.row + to.row - from.row }
+}
+
+// The nudge that help describes, in terms of the squares that the dancers leave and land on.
+pub spec fn described_nudge(step: Step, leader: Dancer, before: Couple, crowd: Crowd) -> Nudge? {
+  if step is not (:pivot | :giro | :ocho) { return none }
+  after = before.after(step, leader)
+  swinger = if step is :pivot { leader.other() } else { leader }
+  (start, landing) = (before.square(swinger), after.square(swinger))
+  center = before.square(swinger.other())
+  swung_past = offset(landing, center, start)
+  far_side = offset(landing, start, center)
+  behind = offset(landing, center, landing)
+  first_way_out(swung_past, crowd, after)
+    else first_way_out(far_side, crowd, after)
+    else first_way_out(behind, crowd, after)
+}
+
 // A passenger tries their preferred direction, and then the others, clockwise.
 fn nudge_at(from: Square, crowd: Crowd, couple: Couple) -> Nudge? {
   claim if result is some(nudge) { is_possible(nudge, crowd, couple) }
+  claim result == first_way_out(from, crowd, couple)
 
   passenger = try crowd.at(from)
   var direction = try passenger.preferred
@@ -33,6 +71,7 @@ fn nudge_at(from: Square, crowd: Crowd, couple: Couple) -> Nudge? {
 // lands: the one who was swung past, the one on the far side, or the one at the dancer's back.
 pub fn nudge_by(step: Step, leader: Dancer, before: Couple, crowd: Crowd) -> Nudge? {
   claim if result is some(nudge) { is_possible(nudge, crowd, before.after(step, leader)) }
+  claim result == described_nudge(step, leader, before, crowd)
 
   swinger = try step.swinger(leader)
   after = before.after(step, leader)

@@ -9,6 +9,11 @@ test "a pivot nudges the passenger whom it swings past, and nobody else" {
   expect after("..... .YP.. .n...", :ocho) == "..... .nP.. ..Y.."
 }
 
+test "when your partner leads, it's your partner who swings in a giro, and you in a pivot" {
+  expect sketch_of(sketched("..t.. .YP.. .....", turn: 2).after(:giro)) == ".P.t. .Y... ....."
+  expect sketch_of(sketched(".t... .YP.. .....", turn: 2).after(:pivot)) == "t.Y.. ..P.. ....."
+}
+
 test "or else the one on the far side, or else the one at the dancer's back" {
   expect after("m.... .YP.. .....", :pivot) == ".P... mY... ....."
   expect after("n.P.. ..Y.. .....", :giro) == ".YP.. n.... ....."
