@@ -11,6 +11,21 @@ pub const unbeatable = 1000
 // What a position is worth to its leader, without looking ahead. A forfeit is better the sooner
 // it's won, and the later it's lost.
 pub fn appraise(position: Dance) -> Int {
+  spec columns = position.couple.square(:you).column + position.couple.square(:partner).column
+  spec gained = if position.leader() is :you { columns - 18 } else { 18 - columns }
+  claim result == match position.ending() {
+    none | some(:station(none)) => gained
+    some(:station(some(winner))) => gained + if winner == position.leader() { 100 } else { -100 }
+    some(:forfeit(_)) => position.turn - 200
+  }
+
+  // Nobody can gain more than 18 paces, so ground is never mistaken for a win or a loss.
+  claim (result > 18) == (position.ending() == :station(position.leader()))
+  claim (result < -18)
+    == (position.ending() == :station(position.leader().other())
+      or position.ending() == :forfeit(position.leader()))
+  claim -unbeatable < result < unbeatable
+
   ground = position.ground(position.leader())
   match position.ending() {
     none => ground
@@ -44,12 +59,16 @@ pub fn score(position: Dance, depth: Size) -> Int {
     (result >= target) == can_secure(position, depth, target)
   }
 
+  // So that range of targets is wide enough to settle the score exactly.
+  claim -unbeatable < result < unbeatable
+
   score_between(position, depth, -unbeatable, unbeatable)
 }
 
 // What it's worth to the leader if this step happens, where `depth` counts the step's own turn.
 pub fn score_step(position: Dance, step: Step, depth: Size) -> Int {
   require depth >= 1
+  claim -unbeatable < result < unbeatable
   claim every target in 1 - unbeatable..=unbeatable {
     (result >= target) == not can_secure(position.after(step), depth - 1, 1 - target)
   }
@@ -61,6 +80,7 @@ pub fn score_step(position: Dance, step: Step, depth: Size) -> Int {
 // the caller's decision, so all that's reported of one is which side it falls on.
 fn score_between(position: Dance, depth: Size, low: Int, high: Int) -> Int {
   claim every target in low + 1..=high { (result >= target) == can_secure(position, depth, target) }
+  claim if -unbeatable <= low < high <= unbeatable { -unbeatable < result < unbeatable }
 
   if depth == 0 or position.ending() is not none { return appraise(position) }
 
@@ -70,6 +90,14 @@ fn score_between(position: Dance, depth: Size, low: Int, high: Int) -> Int {
     invariant every target in low + 1..=high {
       (best >= target) == (securing(position, Step.all[..tried], depth, target) >= 1)
         and (second >= target) == (securing(position, Step.all[..tried], depth, target) >= 2)
+    }
+
+    invariant if -unbeatable <= low < high <= unbeatable {
+      legal = Step.all[..tried].count(earlier => position.is_legal(earlier))
+      low <= second <= best < unbeatable
+        and second < high
+        and (legal < 1 or best > -unbeatable)
+        and (legal < 2 or second > -unbeatable)
     }
 
     if not position.is_legal(step) { continue }
