@@ -16,6 +16,10 @@ pub type Game {
   pub readonly skill: Skill,
   pub readonly plan: Plan?,  // The plan behind the partner's latest choice and offer.
 }
+  claim if @plan is some(plan) {
+    partner.is_foreseen(plan.chose, partner.promised_depth(@skill))
+  }
+
   // When the partner leads, its plan has an offer for this very position.
   claim if @position.leader() is :partner and @position.ending() is none {
     @plan is some(plan)
@@ -25,6 +29,7 @@ pub type Game {
 
 pub fn Game.new(position: Dance, skill: Skill) -> Game {
   require position.leader() is :you
+  claim result.position == position and result.skill == skill and result.plan is none
 
   Game { position, skill, plan: none }
 }
@@ -33,6 +38,21 @@ pub fn Game.new(position: Dance, skill: Skill) -> Game {
 pub fn Game.partners_offer(self) -> Offer? {
   claim (result is not none) == (@position.leader() is :partner and @position.ending() is none)
   claim if result is some(offer) { @position.allows(offer) }
+
+  // It's the offer that `why` shows.
+  claim if result is some(offer) {
+    @plan is some(plan) and offer == plan.chose.exchanges[1].offer
+  }
+
+  // No step that's left out is better for the partner than either of these. One of the turns that
+  // its skill promises went on the choice that it has just made.
+  spec depth = partner.promised_depth(@skill) - 1
+  claim every step in Step.all {
+    if result is some(offer) and @position.is_legal(step) and not offer.has(step) {
+      search.is_no_better(@position, step, offer.first, depth)
+        and search.is_no_better(@position, step, offer.second, depth)
+    }
+  }
 
   if @position.leader() is :you or @position.ending() is not none { return none }
   plan = @plan else panic("the partner plans before it leads")
@@ -51,9 +71,15 @@ pub fn Game.lead(edit self, offer: Offer) -> Exchange {
   claim if fails { self == old self }
 
   // The partner never takes the step that its search says is better for the player.
+  spec depth = partner.promised_depth(old @skill)
   claim if succeeds {
-    search.score_step(before, result.taken, @skill.depth)
-      <= search.score_step(before, offer.other_than(result.taken), @skill.depth)
+    search.is_no_better(before, result.taken, offer.other_than(result.taken), depth)
+  }
+
+  // The plan that's kept for `why` is the one that it acted on.
+  claim @skill == old @skill
+  claim if succeeds {
+    @plan == partner.plan(before, offer, @skill) and @plan?.chose.exchanges[0] == result
   }
 
   if @position.ending() is not none { fail Refusal.dance_is_over }
@@ -75,7 +101,12 @@ pub fn Game.follow(edit self, step: Step) -> Exchange {
     @position == (old @position).after(step) and result.taken == step
   }
 
+  claim if succeeds {
+    result.before == old @position and result.offer == (old self).partners_offer()
+  }
+
   claim if fails { self == old self }
+  claim @plan == old @plan and @skill == old @skill
 
   if @position.ending() is not none { fail Refusal.dance_is_over }
   offer = @partners_offer() else fail Refusal.not_your_choice

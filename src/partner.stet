@@ -10,6 +10,13 @@ pub table Skill | depth: Size {
   maestro       | 10
 }
 
+// The depths that README.md promises. Claims use these, so a slip in the table above breaks them.
+pub table promised_depth(skill: Skill) -> Size {
+  :novice  => 2
+  :regular => 5
+  :maestro => 10
+}
+
 // One whole turn.
 pub type Exchange {
   pub readonly before: Dance,
@@ -37,13 +44,35 @@ pub spec fn is_unbroken(line: Line) -> Bool {
     and line.end == line.exchanges[line.exchanges.size - 1].after()
 }
 
+// Looking `depth` turns ahead, no step that's left out would be better for the leader than the one
+// that's taken, and the one that's taken is the better of the two for the follower.
+pub spec fn is_best_play(exchange: Exchange, depth: Int) -> Bool {
+  (position, offer, taken) = (exchange.before, exchange.offer, exchange.taken)
+  search.is_no_better(position, taken, offer.other_than(taken), depth) and every step in Step.all {
+    if position.is_legal(step) and not offer.has(step) {
+      search.is_no_better(position, step, taken, depth)
+    }
+  }
+}
+
+// The line lasts `depth` turns, unless the dance ends first. Each turn after the first is best
+// play, looking as far as the last of those turns.
+pub spec fn is_foreseen(line: Line, depth: Size) -> Bool {
+  is_unbroken(line)
+    and line.exchanges.size <= depth
+    and (line.exchanges.size == depth or line.end.ending() is not none)
+    and every i in 1..line.exchanges.size { is_best_play(line.exchanges[i], depth - i) }
+}
+
 // The partner thinks once a round, when you offer. The line that it `chose` begins with its choice,
 // and goes on with its own next offer. `declined` is what it foresaw after your other step.
 pub data Plan { chose: Line, declined: Line }
 
 // The higher that a step ranks, the better it is for the leader. Of two that come to the same in
 // the end, the better is the one that gains ground sooner.
-fn rank(position: Dance, step: Step, depth: Size) -> (Int, Int) {
+type Rank = (Int, Int)
+
+fn rank(position: Dance, step: Step, depth: Size) -> Rank {
   claim result.0 == search.score_step(position, step, depth)
 
   (search.score_step(position, step, depth), position.after(step).ground(position.leader()))
@@ -53,44 +82,53 @@ fn rank(position: Dance, step: Step, depth: Size) -> (Int, Int) {
 pub fn best_choice(position: Dance, offer: Offer, depth: Size) -> Step {
   require position.allows(offer), depth >= 1
   claim offer.has(result)
-  claim search.score_step(position, result, depth)
-    <= search.score_step(position, offer.other_than(result), depth)
+  claim search.is_no_better(position, result, offer.other_than(result), depth)
 
   is_second_better = rank(position, offer.second, depth) < rank(position, offer.first, depth)
   if is_second_better { offer.second } else { offer.first }
+}
+
+// The two entries that rank highest, with the better one first.
+fn two_best(ranked: [(Step, Rank)]) -> ((Step, Rank), (Step, Rank)) {
+  claim ranked.has(result.0) and ranked.has(result.1) and result.0.0 != result.1.0
+  claim result.1.1.0 <= result.0.1.0
+  claim every entry in ranked {
+    if entry.0 != result.0.0 { entry.1.0 <= result.1.1.0 }
+  }
+
+  best = ranked.max_by(((_, worth)) => worth) else panic("there's a legal step")
+  others = ranked.filter(((step, _)) => step != best.0)
+  lesser = others.max_by(((_, worth)) => worth) else panic("there's a second legal step")
+  (best, lesser)
 }
 
 // The leader offers the two best steps, and the follower takes the lesser.
 pub fn best_exchange(position: Dance, depth: Size) -> Exchange {
   require position.ending() is none, depth >= 1
   claim result.before == position
+  claim is_best_play(result, depth)
 
-  // No step that's left out would be better for the leader than the one that's taken.
-  claim every step in Step.all {
-    if position.is_legal(step) and not result.offer.has(step) {
-      search.score_step(position, step, depth) <= search.score_step(position, result.taken, depth)
-    }
+  steps = position.legal_steps()
+  ranked = steps.map(step => (step, rank(position, step, depth)))
+  prove every entry in ranked {
+    position.is_legal(entry.0) and entry.1 == rank(position, entry.0, depth)
   }
 
-  claim search.score_step(position, result.taken, depth)
-    <= search.score_step(position, result.offer.other_than(result.taken), depth)
-
-  ranked = position.legal_steps().map(step => (step, rank(position, step, depth)))
-
-  prove every entry in ranked { entry.1 == rank(position, entry.0, depth) }
-  prove every step in Step.all {
-    if position.is_legal(step) { ranked.has((step, rank(position, step, depth))) }
+  ((best, _), (lesser, _)) = two_best(ranked)
+  prove position.is_legal(best) and position.is_legal(lesser)
+  prove search.is_no_better(position, lesser, best, depth)
+  prove every entry in ranked {
+    if entry.0 != best { search.is_no_better(position, entry.0, lesser, depth) }
   }
 
-  (best, best_rank) = ranked.max_by(((_, worth)) => worth) else panic("there's a legal step")
-  others = ranked.filter(((step, _)) => step != best)
-  (lesser, lesser_rank) =
-    others.max_by(((_, worth)) => worth) else panic("there's a second legal step")
-  prove best_rank == rank(position, best, depth) and lesser_rank == rank(position, lesser, depth)
-  prove lesser_rank.0 <= best_rank.0
-  prove every entry in others { entry.1.0 <= lesser_rank.0 }
+  prove every i in 0..steps.size {
+    if steps[i] != best { search.is_no_better(position, steps[i], lesser, depth) }
+  } by {
+    prove ranked[i].0 == steps[i]
+  }
+
   prove every step in Step.all {
-    if position.is_legal(step) and step != best { others.has((step, rank(position, step, depth))) }
+    if position.is_legal(step) { steps.has(step) }
   }
 
   // They're offered in the usual order, which doesn't give away the one that the leader hopes for.
@@ -100,12 +138,15 @@ pub fn best_exchange(position: Dance, depth: Size) -> Exchange {
 
 // Follows the best play of both dancers, for `depth` turns in all or until the dance ends.
 fn foresee(opening: Exchange, depth: Size) -> Line {
+  require depth >= 1
   claim result.exchanges.first() == opening
-  claim is_unbroken(result)
-  claim result.exchanges.size >= depth or result.end.ending() is not none
+  claim is_foreseen(result, depth)
 
   var line = Line { exchanges: [opening], end: opening.after() }
   for remaining in reverse 1..depth {
+    invariant line.exchanges.size == depth - remaining + 1
+    invariant every i in 1..line.exchanges.size { is_best_play(line.exchanges[i], depth - i) }
+
     if line.end.ending() is not none { break }
     exchange = best_exchange(line.end, remaining)
     line.end = exchange.after()
@@ -117,11 +158,13 @@ fn foresee(opening: Exchange, depth: Size) -> Line {
 
 pub fn plan(position: Dance, offer: Offer, skill: Skill) -> Plan uses nothing {
   require position.allows(offer)
-  claim is_unbroken(result.chose)
-  claim result.chose.exchanges[0].before == position and result.chose.exchanges[0].offer == offer
-  claim search.score_step(position, result.chose.exchanges[0].taken, skill.depth)
-    <= search.score_step(position, offer.other_than(result.chose.exchanges[0].taken), skill.depth)
-  claim result.chose.exchanges.size >= 2 or result.chose.end.ending() is not none
+  spec depth = promised_depth(skill)
+  claim is_foreseen(result.chose, depth) and is_foreseen(result.declined, depth)
+  spec chosen = result.chose.exchanges[0]
+  spec declined = result.declined.exchanges[0]
+  claim chosen.before == position and chosen.offer == offer
+  claim declined.before == position and declined.taken == offer.other_than(chosen.taken)
+  claim search.is_no_better(position, chosen.taken, declined.taken, depth)
 
   taken = best_choice(position, offer, skill.depth)
   Plan {

@@ -1,3 +1,4 @@
+import ./deal
 import ./sketch { sketched }
 
 test "the partner takes the step that goes its way" {
@@ -49,4 +50,10 @@ test "each foreseen line can be danced, and ends at the score that the search ga
     expect line.exchanges.size == skill.depth or now.ending() is not none
     expect worth(line) == search.score_step(position, line.exchanges[0].taken, skill.depth)
   }
+}
+
+test "a novice foresees 2 turns, a regular 5, and a maestro 10" {
+  (skill, turns) = each((Skill.novice, 2), (Skill.regular, 5), (Skill.maestro, 10))
+  made = plan(deal.train(1), Offer { first: :side, second: :back }, skill)
+  expect made.chose.exchanges.size == turns
 }

@@ -53,6 +53,16 @@ pub spec fn securing(position: Dance, steps: [Step], depth: Int, target: Int) ->
   )
 }
 
+// Whatever the leader can be sure of after `step`, they can be sure of after `other` too. `depth`
+// counts the step's own turn.
+pub spec fn is_no_better(position: Dance, step: Step, other: Step, depth: Int) -> Bool {
+  every target in 1 - unbeatable..=unbeatable {
+    if not can_secure(position.after(step), depth - 1, 1 - target) {
+      not can_secure(position.after(other), depth - 1, 1 - target)
+    }
+  }
+}
+
 // What a position is worth to its leader, `depth` turns ahead.
 pub fn score(position: Dance, depth: Size) -> Int {
   claim every target in 1 - unbeatable..=unbeatable {
