@@ -1,7 +1,7 @@
 // Sets up a dance. All of the game's chance is here, and all of its results are on show.
 import random { Rng }
 import ./corridor { Crowd, Direction, Occupant, Square, Windows }
-import ./couple { Couple, Foot }
+import ./couple { Couple, Foot, Step }
 import ./dance { Bends, Dance }
 import ./search
 
@@ -62,6 +62,12 @@ fn is_fair(start: Dance) -> Bool {
 
 // The same number always gives the same train.
 pub fn train(number: u32) -> Dance {
+  claim result.turn == 1 and result.ground(:you) == 0
+  claim Step.all.count(step => result.is_legal(step)) >= 4
+
+  // For six turns, you can be sure of being at most a pace behind, but not of being two ahead.
+  claim search.can_secure(result, 6, -1) and not search.can_secure(result, 6, 2)
+
   var rng = random.new(number)
   loop {
     couple = deal_couple(edit rng)

@@ -19,6 +19,17 @@ test "every train starts level, full and with room to dance" (number: u32) {
   expect 3 <= start.bends.count(bend => bend is not none) <= 4
 }
 
+test "every train has four steps to start with, and stays within a pace for six turns" {
+  start = train(u32(each(0..30)))
+  expect start.legal_steps().size >= 4
+  expect -1 <= search.score(start, 6) <= 1
+}
+
+test "the bends take turns between the sides" (number: u32) {
+  sides = train(number).bends.filter_map(bend => bend)
+  for index in 1..sides.size { expect sides[index] != sides[index - 1] }
+}
+
 test "a train's number decides it" {
   expect train(7) == train(7)
   expect train(7) != train(8)
