@@ -29,3 +29,10 @@ expect parse("walk, or P") == :steps([:walk, :pivot])
 expect parse("w r s b p g o") == :steps(Step.all)
 expect parse("") == :steps([])
 expect parse("walk waltz") == :unknown
+
+test "a step goes by its name or its first letter, and a slip of the finger is no step" {
+  step = each(Step.all)
+  expect parse(step.name) == :steps([step]) and parse(step.name.upper_ascii()) == :steps([step])
+  expect parse(step.name.first_bytes(2)) == :unknown and parse("{step}s") == :unknown
+  expect parse("{step} why") == :unknown
+}

@@ -11,6 +11,8 @@ import ./why
 pub type Session { train: u32, game: Game, pub readonly has_quit: Bool = false }
 
 pub fn Session.new(train: u32, skill: Skill) -> Session {
+  claim result.train == train and result.game == Game(deal.train(train), skill)
+
   Session { train, game: Game(deal.train(train), skill) }
 }
 
@@ -20,7 +22,38 @@ pub fn Session.opening(self) -> List<Text> {
 
 pub fn Session.prompt(self) -> Text { narration.prompt(@game) }
 
+// Whether these steps are a legal offer on the player's lead, or a choice from the partner's offer.
+spec fn is_move(game: Game, steps: [Step]) -> Bool {
+  position = game.position
+  match steps {
+    [step] => game.partners_offer() is some(offer) and offer.has(step)
+    [first, second] => position.leader() is :you
+      and not position.is_at_station()
+      and first != second
+      and position.is_legal(first)
+      and position.is_legal(second)
+    else => false
+  }
+}
+
+// A move dances one of its steps, and anything else leaves the game as it was.
+spec fn is_answered(after: Game, before: Game, steps: [Step]) -> Bool {
+  if not is_move(before, steps) { return after == before }
+  after.skill == before.skill
+    and any step in steps { after.position == before.position.after(step) }
+}
+
 pub fn Session.answer(edit self, line: Str) -> List<Text> {
+  spec before = old @game
+  claim match command.parse(line) {
+    :steps(steps) => is_answered(@game, before, steps)
+    :keyword(:again) if before.position.ending() is not none =>
+      @game == Game(deal.train(old @train +% 1), before.skill)
+    else => @game == before
+  }
+
+  claim if @has_quit { old @has_quit or command.parse(line) == :keyword(:quit) }
+
   match command.parse(line) {
     :steps(steps) => @dance(steps) catch reason { [narration.refusal(reason)] }
     :keyword(:why) => why.explain(@game)
@@ -42,6 +75,8 @@ fn Session.board_next_train(edit self) -> List<Text> {
 }
 
 fn Session.dance(edit self, steps: [Step]) -> List<Text> {
+  claim is_answered(@game, old @game, steps)
+
   exchange = match steps {
     [] => return []
     [step] => @game.follow(step)

@@ -23,6 +23,29 @@ test "a mistake or a question is answered, and costs no turn" {
   expect session == before
 }
 
+test "on your partner's lead too, a mistake costs no turn" {
+  var session = Session(1, :regular)
+  _ = session.answer("side back")
+  expect session.prompt() == "Choose giro or ocho. (Or ask why.)"
+  before = session
+  (line, reply) = each(
+    ("giro ocho", "It's your partner's lead, so name just one step."),
+    ("walk", "Your partner didn't offer the walk."),
+    ("giro please", "That's not a step or a command. Type help to see them all."),
+  )
+
+  expect session.answer(line) == [reply]
+  expect session == before
+}
+
+test "look shows the scene again, and a blank line says nothing" {
+  var session = Session(1, :novice)
+  before = session
+  expect session.answer("look") == before.opening()[2..]
+  expect session.answer(" ") == []
+  expect session == before
+}
+
 test "a nudge is told after the choice" {
   var session = dancing("..c.. .YP.. .....")
   expect session.answer("pivot walk").first_items(2) == [
