@@ -1,6 +1,7 @@
 import random
 import ./corridor { Occupant, Square }
 import ./deal
+import ./rehearsal { play_well, stumble }
 import ./sketch { sketched }
 
 test "a move that's out of turn, illegal or not on offer changes nothing" {
@@ -38,16 +39,6 @@ fn luggage(position: Dance) -> List<Square> {
   squares().filter(square => position.crowd.at(square) == :luggage)
 }
 
-// Plays the player's turn by chance.
-fn stumble(edit game: Game, edit rng: random.Rng) -> Exchange {
-  if game.partners_offer() is some(offer) {
-    return game.follow(if rng.chance(0.5) { offer.first } else { offer.second })
-  }
-
-  steps = rng.sample(game.position.legal_steps(), 2)
-  game.lead(Offer { first: steps[0], second: steps[1] })
-}
-
 test "a whole dance keeps the rules, whatever the player does" (number: u32, luck: u32) {
   start = deal.train(number)
   var game = Game(start, :novice), rng = random.new(luck)
@@ -65,13 +56,7 @@ test "a whole dance keeps the rules, whatever the player does" (number: u32, luc
 // Plays a whole dance for a player who looks only at the turn in hand.
 fn short_sighted_dance(number: u32, skill: Skill) -> Dance {
   var game = Game(deal.train(number), skill)
-  while game.position.ending() is none {
-    _ = match game.partners_offer() {
-      some(offer) => game.follow(partner.best_choice(game.position, offer, 1))
-      none => game.lead(partner.best_exchange(game.position, 1).offer)
-    }
-  }
-
+  while game.position.ending() is none { _ = play_well(edit game, 1) }
   game.position
 }
 

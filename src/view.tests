@@ -34,3 +34,21 @@ test "a card warns of a forfeit, and stops at the corridor's end" {
     P FORFEITS
     """
 }
+
+test "every bend to come is announced, and none that's past" {
+  start = sketched("..... .YP.. .....")
+  var bends = copy start.bends
+  bends[0] = :top
+  bends[7] = :bottom
+  bends[15] = :top
+  (turn, announcement) = each(
+    (1, "Bends: THIS TURN top, turn 8 bottom, turn 16 top."),
+    (2, "Bends: turn 8 bottom, turn 16 top."),
+    (8, "Bends: THIS TURN bottom, turn 16 top."),
+    (9, "Bends: turn 16 top."),
+    (16, "Bends: THIS TURN top."),
+  )
+
+  expect overview(Dance(start.crowd, start.couple, bends, turn)).last() == announcement
+  expect overview(start).last() == "No more bends."
+}

@@ -1,0 +1,84 @@
+// These tests read the screen as a player would, and compare it with the game behind it.
+import ./corridor { Crowd, Direction, Square, Windows }
+import ./couple { Couple, Foot }
+import ./dance { Bends, Turn }
+import ./rehearsal { rehearse }
+
+fn read_bends(line: Str, turn: Int) -> Bends {
+  var bends: Bends = [none; 16]
+  if line == "No more bends." { return bends }
+  for bend in line.trim_prefix("Bends: ").trim_suffix(".").split_text(", ") {
+    [_, number, side] = bend.words().list() else panic("a bend is three words")
+    when = if number == "TURN" { turn } else { number.to_int() else panic("a turn is a number") }
+    bends[when - 1] = Windows.from_name(side) else panic("a bend names its windows")
+  }
+
+  bends
+}
+
+// Works out the position from the top of a scene, and from nothing else.
+fn read_position(lines: [Text]) -> Dance {
+  turn = lines[0].words().get(1)?.to_int() else panic("the heading has the turn")
+  var crowd = Crowd.new(), dancers = Map<Char, Square>()
+  for row in 0..3 {
+    for column in 0..19 {
+      square = Square { column, row }
+      symbol = Char(lines[2 + row][9 + 3 * column])
+      match Occupant.all.first_where(occupant => occupant.symbol == symbol) {
+        some(occupant) => crowd.place(square, occupant)
+        none => dancers[symbol] = square
+      }
+    }
+  }
+
+  your_square = dancers.get('Y') else panic("the plan has no Y")
+  your_facing = Direction.all.first_where(way => dancers.get('P') == your_square.toward(way))
+    else panic("the plan has no P beside Y")
+  your_foot = Foot.all.first_where(foot => lines[7].contains("Your {foot} foot is free"))
+    else panic("the scene names no foot")
+  Dance(
+    crowd,
+    Couple { your_square, your_facing, your_foot },
+    read_bends(lines[6], turn),
+    Turn(turn),
+  )
+}
+
+test "the screen shows all that the partner knows, including every bend to come" {
+  for game in rehearse(u32(each(0..40)), :novice) {
+    position = game.position
+    if position.ending() is not none { continue }
+    seen = read_position(scene(game))
+    expect (seen.turn, seen.crowd, seen.couple) == (position.turn, position.crowd, position.couple)
+    expect seen.bends[position.turn - 1..] == position.bends[position.turn - 1..]
+  }
+}
+
+test "the screen says who leads, who's ahead, and which side is free" {
+  for game in rehearse(u32(each(0..40)), :novice) {
+    position = game.position
+    if position.ending() is not none { continue }
+    lines = scene(game)
+    (you, partner) = (position.couple.square(:you), position.couple.square(:partner))
+    paces = you.column + partner.column - 18
+    expect lines[0].ends_with(match paces {
+      0 => "You're level."
+      1 => "You're 1 pace ahead."
+      -1 => "You're 1 pace behind."
+      else => "You're {paces.abs()} paces {if paces > 0 { "ahead" } else { "behind" }}."
+    })
+
+    expect lines[7].starts_with(
+      if position.turn % 2 == 1 { "You lead." } else { "Your partner leads." }
+    )
+
+    // The side step goes to the free side.
+    aside = position.couple.after(:side, position.leader()).square(:you)
+    expect lines[7].ends_with(match (aside.column - you.column, aside.row - you.row) {
+      (1, _) => "toward the dining car."
+      (-1, _) => "toward the deck."
+      (_, 1) => "toward the bottom windows."
+      else => "toward the top windows."
+    })
+  }
+}

@@ -1,0 +1,44 @@
+// Plays dances by chance, for the tests that look at every turn of one.
+import random { Rng }
+import ./couple { Offer }
+import ./deal
+import ./game { Game }
+import ./partner { Exchange, Skill }
+
+// Plays the player's turn by chance.
+pub fn stumble(edit game: Game, edit rng: Rng) -> Exchange {
+  if game.partners_offer() is some(offer) {
+    return game.follow(if rng.chance(0.5) { offer.first } else { offer.second })
+  }
+
+  steps = rng.sample(game.position.legal_steps(), 2)
+  game.lead(Offer { first: steps[0], second: steps[1] })
+}
+
+// Plays the player's turn well, by looking `depth` turns ahead.
+pub fn play_well(edit game: Game, depth: Size) -> Exchange {
+  match game.partners_offer() {
+    some(offer) => game.follow(partner.best_choice(game.position, offer, depth))
+    none => game.lead(partner.best_exchange(game.position, depth).offer)
+  }
+}
+
+// The game before each turn of one dance, and at its end. A player who only stumbled would soon
+// forfeit, so this one mostly plays well, and often reaches the station.
+pub fn rehearse(number: u32, skill: Skill) -> List<Game> {
+  var game = Game(deal.train(number), skill), rng = random.new(number)
+  var games: List<Game> = [game]
+  while game.position.ending() is none {
+    _ = if rng.chance(0.2) { stumble(edit game, edit rng) } else { play_well(edit game, 2) }
+    games.push(game)
+  }
+
+  games
+}
+
+test "rehearsals reach every kind of ending" {
+  endings = List.filled_by(40, number => rehearse(u32(number), :novice).last()?.position.ending())
+  expect endings.has(:forfeit(:you)) and endings.has(:forfeit(:partner))
+  expect endings.has(:station(:you)) and endings.has(:station(:partner))
+  expect endings.has(:station(none))
+}
