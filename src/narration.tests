@@ -1,8 +1,9 @@
 // These tests read the screen as a player would, and compare it with the game behind it.
 import ./corridor { Crowd, Direction, Square, Windows }
-import ./couple { Couple, Foot }
+import ./couple { Couple, Foot, Step }
 import ./dance { Bends, Turn }
 import ./rehearsal { rehearse }
+import ./sketch { sketched }
 
 fn read_bends(line: Str, turn: Int) -> Bends {
   var bends: Bends = [none; 16]
@@ -81,4 +82,69 @@ test "the screen says who leads, who's ahead, and which side is free" {
       else => "toward the top windows."
     })
   }
+}
+
+// Cuts the bottom of a scene into its pictures, each of which is a list of lines.
+fn read_cards(lines: [Text]) -> List<List<Text>> {
+  var cards = List<List<Text>>()
+  for band in lines[9..].split_where(line => line.is_empty()) {
+    for left in 0..band[0].size by 16 {
+      card = band.map(line => copy line.pad_end(80)[left..left + 16].trim_end())
+      cards.push(card.filter(line => not line.is_empty()))
+    }
+  }
+
+  cards
+}
+
+fn expected_card(position: Dance, step: Step) -> List<Text> {
+  next = position.after(step)
+  gain = next.ground(:you) - position.ground(:you)
+  var lines: List<Text> = ["{step} {if gain > 0 { "+" } else { "" }}{gain}"]
+
+  // The picture is cut from the plan that the player would see next, and is blank past its ends.
+  leftmost = min(position.couple.square(:you).column, position.couple.square(:partner).column)
+  for row in view.plan(next)[1..4] {
+    squares = List.filled_by(7, offset => leftmost - 3 + offset).map(column => {
+      if 0 <= column < 19 { "{Char(row[9 + 3 * column])}" } else { " " }
+    })
+
+    lines.push(squares.join(" ").trim_end())
+  }
+
+  lines.push(
+    if next.turn == 17 {
+      "station next"
+    } else if next.legal_steps().size >= 2 {
+      "frees {next.couple.your_foot}"
+    } else if position.leader() is :you {
+      "P FORFEITS"
+    } else {
+      "YOU FORFEIT"
+    }
+  )
+
+  if position.nudge_by(step) is some(nudge) { lines.push("nudges {nudge.passenger}") }
+  lines
+}
+
+test "each step that you could name has a true picture, and is in the prompt" {
+  for game in rehearse(u32(each(0..40)), :novice) {
+    position = game.position
+    if position.ending() is not none { continue }
+    steps = Step.all.filter(step => game.partners_offer()?.has(step) else position.is_legal(step))
+    expect read_cards(scene(game)) == steps.map(step => expected_card(position, step))
+
+    names = steps.map(step => step.name)
+    expect prompt(game) == match position.leader() {
+      :you => "Offer two of: {names.join(", ")}."
+      :partner => "Choose {names.join(" or ")}. (Or ask why.)"
+    }
+  }
+}
+
+test "all seven steps are pictured when they're all legal" {
+  game = Game(sketched("..... .YP.. ....."), :novice)
+  expect read_cards(scene(game)).map(card => card[0])
+    == ["walk +2", "run +4", "side 0", "back -2", "pivot -1", "giro +1", "ocho +1"]
 }

@@ -1,3 +1,4 @@
+import ./dance { Turn }
 import ./sketch { sketched }
 
 test "the overview has the turn, the standing, the plan and the bends" {
@@ -33,6 +34,16 @@ test "a card warns of a forfeit, and stops at the corridor's end" {
       . . . . . .
     P FORFEITS
     """
+}
+
+test "a card names whoever would forfeit, unless the station comes first" {
+  (sketch, turn, warning) = each(
+    ("#..#. ##YP. .....", 1, "P FORFEITS"),
+    ("..... ##PY. #..#.", 2, "YOU FORFEIT"),
+    ("..... ##PY. #..#.", 16, "station next"),
+  )
+
+  expect cards(sketched(sketch, turn: Turn(turn)), [:back]).last() == warning
 }
 
 test "every bend to come is announced, and none that's past" {
