@@ -1,9 +1,9 @@
 // These tests read the screen as a player would, and compare it with the game behind it.
 import ./corridor { Crowd, Direction, Square, Windows }
-import ./couple { Couple, Foot, Step }
+import ./couple { Couple, Foot, Offer, Step }
 import ./dance { Bends, Turn }
 import ./rehearsal { rehearse }
-import ./sketch { sketched }
+import ./sketch { sketch_of, sketched }
 
 fn read_bends(line: Str, turn: Int) -> Bends {
   var bends: Bends = [none; 16]
@@ -147,4 +147,84 @@ test "all seven steps are pictured when they're all legal" {
   game = Game(sketched("..... .YP.. ....."), :novice)
   expect read_cards(scene(game)).map(card => card[0])
     == ["walk +2", "run +4", "side 0", "back -2", "pivot -1", "giro +1", "ocho +1"]
+}
+
+// The turn in which `step` is taken, from an offer of that or the side step.
+fn turn_with(position: Dance, step: Step) -> Exchange {
+  offer = Offer { first: :side, second: step }
+  if not position.allows(offer) { panic("the sketch has room for both steps") }
+  Exchange(position, offer, step)
+}
+
+test "a plain turn is told in one line, which says who took what" {
+  expect exchange(turn_with(sketched("..... .YP.. ....."), :run))
+    == ["You offer side or run. Your partner takes the run."]
+  expect exchange(turn_with(sketched("..... .YP.. .....", turn: 2), :walk))
+    == ["You take the walk."]
+}
+
+test "a bend is told with the windows that everyone swayed toward" {
+  (windows, after, words) = each(
+    (Windows.top, "cPY.. ..... .....", "toward the top windows"),
+    (Windows.bottom, "..... ..... cPY..", "toward the bottom windows"),
+  )
+
+  danced = turn_with(sketched("..... c.PY. .....", turn: 3, bend: windows), :walk)
+  expect sketch_of(danced.after()) == after
+  expect exchange(danced)[1..] == ["A bend! Everyone who has room sways {words}."]
+}
+
+test "a nudge is told with who moved, and which way they really went" {
+  (before, after, words) = each(
+    ("..... .YP.. .c...", "..... ..P.. c.Y..", "cook saves the soup, and staggers toward the deck"),
+    (
+      "..... .YP.. .n...",
+      "..... .nP.. ..Y..",
+      "nun forgives you both, and glides toward the top windows",
+    ),
+    (
+      "..... .YP.. ...t.",
+      "..... ..Pt. ..Y..",
+      "tourist takes your picture, backing toward the top windows",
+    ),
+    (
+      "..... .YP#. ...m.",
+      "..... ..P#. ..Y.m",
+      "major harrumphs, and retreats toward the dining car",
+    ),
+  )
+
+  danced = turn_with(sketched(before), :ocho)
+  expect sketch_of(danced.after()) == after
+  expect exchange(danced)[1..] == ["The {words}."]
+}
+
+test "every dance ends with its last position and the right verdict" {
+  game = rehearse(u32(each(0..40)), :novice).last() else panic("a dance has an end")
+  position = game.position
+  ground = position.ground(:you)
+  left = position.legal_steps()
+  shortage = if left is [step] { "the {step} is the only legal step" } else { "no step is legal" }
+  arrival = "The train pulls into the station. {view.standing(position)}"
+  (reason, verdict) = if position.turn == 17 {
+    (
+      arrival,
+      if ground > 0 {
+        "You win!"
+      } else if ground < 0 {
+        "Your partner wins."
+      } else {
+        "It's a draw."
+      },
+    )
+  } else if position.turn % 2 == 1 {
+    ("You lead, but {shortage}.", "Your partner wins.")
+  } else {
+    ("Your partner leads, but {shortage}.", "You win!")
+  }
+
+  lines = scene(game)
+  expect lines[..6] == view.plan(position) + [reason]
+  expect lines.size == 7 and lines[6].ends_with(verdict)
+  expect prompt(game) == "Type again, why or quit."
 }

@@ -56,6 +56,15 @@ test "a nudge is told after the choice" {
   expect session.prompt().starts_with("Choose ")
 }
 
+test "each move is told, and followed by the scene that it led to" {
+  var session = Session(1, :regular)
+  led = session.answer("s b")
+  expect led
+    == ["You offer side or back. Your partner takes the side.", ""] + narration.scene(session.game)
+  followed = session.answer("o")
+  expect followed == ["You take the ocho.", ""] + narration.scene(session.game)
+}
+
 test "a forfeit says what was left, and who wins" {
   expect dancing(".nn.. .YPc. .....").opening().last_items(2) == [
     "You lead, but the ocho is the only legal step.",
