@@ -20,7 +20,9 @@ fn describe(exchange: Exchange) -> List<Text> {
   }
 
   if before.bend_after(before.turn) is some(windows) {
-    lines.push("{indent}and the bend sways us {view.toward(windows.direction)}")
+    is_carried = exchange.after().couple != before.couple.after(exchange.taken, before.leader())
+    effect = if is_carried { "the bend sways us" } else { "we have no room to sway" }
+    lines.push("{indent}and {effect} {view.toward(windows.direction)}")
   }
 
   lines

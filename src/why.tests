@@ -1,5 +1,8 @@
 import ./couple { Offer, Step }
 import ./deal
+import ./partner { Skill }
+import ./rehearsal { rehearse }
+import ./sketch { sketched }
 
 // Train 1's first turn, after which the partner offers the giro or the ocho.
 fn after_first_offer() -> Game {
@@ -42,4 +45,82 @@ test "a foreseen forfeit is named" {
   var game = Game(deal.train(2), :maestro)
   _ = game.lead(Offer { first: :side, second: :pivot })
   expect explain(game).has("That ends with you forfeiting on turn 5.")
+}
+
+test "why doesn't say that a bend sways a couple who have no room" {
+  var game = Game(sketched("..... ..... .YP..", bend: :bottom), :novice)
+  _ = game.lead(Offer { first: :walk, second: :run })
+  expect explain(game)[2].trim() == "and we have no room to sway toward the bottom windows"
+}
+
+// The lines that should tell of one turn, with single spaces between their words.
+fn expected_turn(exchange: Exchange) -> List<Text> {
+  (before, offer, taken) = (exchange.before, exchange.offer, exchange.taken)
+  after = before.after(taken)
+  (offers, takes) = if before.turn % 2 == 1 { ("you", "I") } else { ("I", "you") }
+  action = "{offers} offer {offer.first} or {offer.second}, {takes} take the {taken}"
+  var lines: List<Text> = ["turn {before.turn}: {action} {expected_standing(after)}"]
+  if before.nudge_by(taken) is some(nudge) {
+    lines.push("which nudges the {nudge.passenger} {view.toward(nudge.direction)}")
+  }
+
+  if before.bends[before.turn - 1] is some(windows) {
+    row = before.couple.after(taken, before.leader()).square(:you).row
+    lines.push(match after.couple.square(:you).row - row {
+      -1 => "and the bend sways us toward the top windows"
+      1 => "and the bend sways us toward the bottom windows"
+      else => "and we have no room to sway toward the {windows} windows"
+    })
+  }
+
+  lines
+}
+
+fn expected_standing(position: Dance) -> Text {
+  paces = position.couple.square(:you).column + position.couple.square(:partner).column - 18
+  if paces == 0 { "level" } else { "{if paces > 0 { "you" } else { "me" }} {paces.abs()} ahead" }
+}
+
+fn expected_outcome(end: Dance) -> Text {
+  who = expected_standing(end)
+  if end.turn == 17 {
+    return "{if who == "level" { "a draw" } else { who }} at the station"
+  }
+
+  if end.legal_steps().size < 2 {
+    return "{if end.turn % 2 == 1 { "you" } else { "me" }} forfeiting on turn {end.turn}"
+  }
+
+  "{if who == "level" { "us level" } else { who }} after turn {end.turn - 1}"
+}
+
+fn squeezed(lines: [Text]) -> List<Text> { lines.map(line => line.words().list().join(" ")) }
+
+test "whenever it's asked, why tells the whole plan behind the partner's last moves" {
+  games = rehearse(u32(each(0..20)), each(Skill.novice, Skill.regular))
+  for turns_danced in 1..games.size {
+    // The partner last thought on the player's latest lead.
+    turn = turns_danced - (turns_danced + 1) % 2
+    plan = games[turn].plan else panic("the player has led")
+    expect plan.chose.exchanges[0].before == games[turn - 1].position
+    expect plan.chose.exchanges[0].after() == games[turn].position
+    expect games[turn].partners_offer() == plan.chose.exchanges.get(1)?.offer
+
+    var expected: List<Text> = ["Your partner murmurs, \"This is what I foresaw on turn {turn}:"]
+    for exchange in plan.chose.exchanges { expected.append(expected_turn(exchange)) }
+    expected.append(squeezed(view.plan(plan.chose.end)))
+    expected.push("That ends with {expected_outcome(plan.chose.end)}.")
+    if turns_danced > turn and games[turns_danced].position != plan.chose.exchanges[1].after() {
+      expected.push("But you surprised me on turn {turns_danced}.")
+    }
+
+    declined = plan.declined.exchanges.map(exchange => exchange.taken.name)
+    ending = expected_outcome(plan.declined.end)
+    expected.push("Had I taken the {declined[0]}, I saw it end with {ending}:")
+    expected.push("{declined.join(", ")}.\"")
+
+    lines = explain(games[turns_danced])
+    expect squeezed(lines) == expected
+    expect lines.all(line => line.size <= 80)
+  }
 }
