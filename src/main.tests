@@ -21,6 +21,31 @@ test "the end of the input ends the game, and nothing is read after quit" with s
   })
 }
 
+test "the options choose the train and the partner, who is a regular by default" with scenarios {
+  (options, skill, turns) =
+    each(("--partner novice", "novice", 2), ("", "regular", 5), ("-p maestro", "maestro", 10))
+
+  with_program(() => {
+    lines = run_command("--train 1 {options}", input: "side back\nwhy\n").stdout.lines()
+    expect lines.has("Train 1, with a {skill} for a partner.")
+    expect lines.count(line => line.trim().starts_with("turn ")) == turns
+  })
+}
+
+test "each answer is printed whole, and then the next prompt" with scenarios {
+  typed = ["side back", "why", "waltz", "", "ocho", "help", "look"]
+  var session = Session(1, :regular)
+  var expected = [help.welcome, ""] + session.opening() + ["", session.prompt()]
+  for line in typed {
+    expected.append(session.answer(line) + ["", session.prompt()])
+  }
+
+  with_program(() => {
+    printed = run_command("--train 1", input: typed.join("\r\n")).stdout
+    expect printed == "{expected.join("\n")}\n"
+  })
+}
+
 test "a wrong option is refused" with scenarios {
   with_program(() => {
     expect run_command("--train -1").exit_code == 2

@@ -1,6 +1,7 @@
 import ./corridor { Occupant }
 import ./dance { Turn }
 import ./sketch { sketched }
+import ./view
 
 fn dancing(sketch: Str, turn: Turn = 1) -> Session {
   Session { train: 0, game: Game(sketched(sketch, turn: turn), :novice) }
@@ -96,7 +97,7 @@ test "again boards the next train, with the same partner" {
   expect session == Session(1, :novice)
 }
 
-test "help gives each step's beats and each passenger's letter, in 80 columns" {
+test "help gives each step's beats and each passenger's letter and way, in 80 columns" {
   var session = dancing("..... .YP.. .....")
   lines = session.answer("help")
   expect lines.all(line => line.size <= 80) and help.welcome.lines().all(line => line.size <= 80)
@@ -105,6 +106,8 @@ test "help gives each step's beats and each passenger's letter, in 80 columns" {
   }
 
   for passenger in Occupant.all.filter(occupant => occupant.is_passenger()) {
+    way = view.toward(passenger.preferred else panic("a passenger has a way"))
     expect lines.any(line => line.contains("{passenger.symbol}  {passenger}"))
+    expect lines.any(line => line.words().list().join(" ").contains("{passenger} {way}"))
   }
 }
