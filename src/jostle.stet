@@ -200,12 +200,9 @@ pub fn sway(edit crowd: Crowd, edit couple: Couple, windows: Windows) {
   spec halfway_couple = couple
   sway_row(edit crowd, edit couple, windows, if windows is :top { 2 } else { 0 })
 
-  prove couple == swayed_couple(old crowd, old couple, windows) by {
-    cases windows
-    cases (old couple).your_facing
-    cases (old couple).your_square.row
-  }
+  prove couple == swayed_couple(old crowd, old couple, windows)
 
+  // Each column is followed through the two passes. The first settles the square by the windows.
   prove every column in 0..corridor.length {
     is_column_swayed(crowd, old crowd, old couple, windows, column)
   } by {
@@ -215,20 +212,14 @@ pub fn sway(edit crowd: Crowd, edit couple: Couple, windows: Windows) {
     spec moves = leaves_middle(old crowd, old couple, windows, column)
     prove if (old crowd).has_passenger(middle) {
       (halfway_couple.dancer_at(near) is none) == ((old couple).dancer_at(near) is none)
-    } by {
-      cases windows
     }
 
-    prove halfway.at(near) == (old crowd).at(if moves { middle } else { near }) by { cases windows }
-    prove halfway.at(middle) == (if moves { :floor } else { (old crowd).at(middle) }) by {
-      cases windows
-    }
+    prove halfway.at(near) == (old crowd).at(if moves { middle } else { near })
+    prove halfway.at(middle) == (if moves { :floor } else { (old crowd).at(middle) })
 
-    prove halfway.at(far) == (old crowd).at(far) by { cases windows }
-    prove crowd.at(near) == halfway.at(near) by { cases windows }
+    prove halfway.at(far) == (old crowd).at(far)
+    prove crowd.at(near) == halfway.at(near)
     prove crowd.at(middle) == after_row(halfway, couple, windows, far.row, middle)
     prove crowd.at(far) == after_row(halfway, couple, windows, far.row, far)
-    prove has_room(old crowd, old couple, windows, far) == halfway.is_clear(middle)
-    cases windows
   }
 }

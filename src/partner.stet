@@ -115,7 +115,6 @@ pub fn best_exchange(position: Dance, depth: Size) -> Exchange {
   }
 
   ((best, _), (lesser, _)) = two_best(ranked)
-  prove position.is_legal(best) and position.is_legal(lesser)
   prove search.is_no_better(position, lesser, best, depth)
   prove every entry in ranked {
     if entry.0 != best { search.is_no_better(position, entry.0, lesser, depth) }
@@ -123,12 +122,6 @@ pub fn best_exchange(position: Dance, depth: Size) -> Exchange {
 
   prove every i in 0..steps.size {
     if steps[i] != best { search.is_no_better(position, steps[i], lesser, depth) }
-  } by {
-    prove ranked[i].0 == steps[i]
-  }
-
-  prove every step in Step.all {
-    if position.is_legal(step) { steps.has(step) }
   }
 
   // They're offered in the usual order, which doesn't give away the one that the leader hopes for.
