@@ -69,3 +69,14 @@ test "looking ahead wins most dances" {
 
   expect wins >= 28
 }
+
+test "a maestro's own offer is its best over the nine turns that are left of its ten" {
+  var game = Game(deal.train(u32(each(0..20))), :maestro)
+  _ = play_well(edit game, 4)
+  offer = game.partners_offer() else return
+  worth = min(
+    search.score_step(game.position, offer.first, 9),
+    search.score_step(game.position, offer.second, 9),
+  )
+  expect worth == search.score(game.position, 9)
+}

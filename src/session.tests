@@ -92,9 +92,10 @@ test "whatever is typed, the answer fits in 80 columns" (train: u32, lines: List
 }
 
 test "again boards the next train, with the same partner" {
-  var session = dancing(".nn.. .YPc. .....")
-  expect session.answer("again")[0] == "Train 1, with a novice for a partner."
-  expect session == Session(1, :novice)
+  skill = each(Skill.all)
+  var session = Session { train: 0, game: Game(sketched(".nn.. .YPc. ....."), skill) }
+  expect session.answer("again")[0] == "Train 1, with a {skill} for a partner."
+  expect session == Session(1, skill)
 }
 
 test "help gives each step's beats and each passenger's letter and way, in 80 columns" {
