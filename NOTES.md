@@ -6,6 +6,9 @@
   nudges someone beside the landing, so a nudge never decides whether a step is legal.
 - **Does "everyone" in a bend include the couple?** Yes. It doesn't include luggage.
 - **Which side are the windows on?** Both. Each bend is announced with the side that it sways to.
+- **Must a fair train be within a pace of level on each of its first six turns?** No, only once
+  they're over. Best play swings further on the way in 92 of the first 100 trains, so the stricter
+  rule would give most numbers a different corridor.
 
 ## Rules that must always hold
 1. I can offer a step exactly when it brings both of us onto clear floor, and so can my partner.
@@ -24,9 +27,10 @@ The game's `help` (src/help.stet) gives the steps, the nudges and the bends.
 - The corridor is 19 squares long. Its ends are walls, and reaching one doesn't end the dance.
 - A couple that's boxed in on arrival doesn't forfeit, since nobody has to lead.
 - Each train has 16 passengers, 4 trunks by the windows, and 3 or 4 bends on alternating sides.
-- A train is only dealt if you start with at least four legal steps, and best play keeps it within a
-  pace of level for six turns. The partner's skill doesn't affect the deal.
+- A train is only dealt if you start with at least four legal steps, and six turns of best play
+  leave it within a pace of level. The partner's skill doesn't affect the deal.
 - The partner thinks once a round, when you offer, so one `why` covers its choice and its next offer.
   You may ask before you choose, even though that gives away your best reply.
+- `why` mentions each foreseen bend, and says whether the couple has room to sway in it.
 - The partner lists its two steps in the usual order, and not by which it prefers.
 - The end of the input ends the program quietly, with exit code 0, as `quit` does.

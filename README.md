@@ -11,7 +11,8 @@ is never enough: arrange your feet and the crowd until both of your offers go yo
     tmp/main                                # a train picked at random
     tmp/main --train 1 --partner maestro    # the same number gives the same corridor
 
-A `novice` partner looks 2 turns ahead, a `regular` (the default) 5, and a `maestro` 10.
+A `novice` partner looks 2 turns ahead, a `regular` (the default) 5, and a `maestro` 10. That counts
+from the turn in which you offer, so its own offer, a turn later, looks 1, 4 or 9 ahead.
 
 Train 1 begins like this, with a small picture of where each legal step would leave you:
 
@@ -36,25 +37,51 @@ Type two steps to offer them, as in `side back` or `s b`, and one to choose it. 
 sequence that your partner foresaw. `help` has the steps, the passengers and the other commands.
 
 ## What's proved
+**The dance**
 - Each step moves the two dancers and frees a foot as `help` describes, and it's legal exactly when
   both land on clear floor. They never stand anywhere else, even after a nudge or a bend. (A broken
   embrace can't be represented at all.)
-- Your offer is accepted exactly when it's your lead and both steps are legal. Your partner's offers
-  are legal too. The step that happens is one of the two, and the lead then changes hands. A refused
-  move changes nothing.
+- You lead first. Your offer is accepted exactly when it's your lead and both steps are legal. Your
+  partner's offers are legal too. The step that happens is one of the two, even on a turn with a
+  bend, and the lead then changes hands.
 - Before the station, a leader forfeits exactly when there aren't two legal steps. At the station,
   whoever has gained ground wins.
-- The number of each kind of passenger never changes, luggage never moves, and a bend gives nobody
-  any ground.
+- A pivot, giro or ocho nudges just the passenger that `help` describes, in the way that it
+  describes. Then a bend sways just those who have room, and gives nobody any ground. Nothing else
+  moves the crowd. The number of each kind of passenger never changes, and luggage never moves.
+- A line that isn't read as a legal move changes nothing in the game, except for `again` once the
+  dance is over.
+
+**Your partner**
+- It values a position by the ground gained, and puts any win above that and any loss below it.
 - The search's shortcuts lose nothing: a score is just what the leader can be sure of that many
-  turns ahead. Your partner never takes the step that scores worse for it, and a foreseen offer
-  never leaves out a step that scores better than the one that's taken.
-- In the sequence that your partner acts on, each turn is legal and starts where the last one ended.
+  turns ahead.
+- At the depth given above for its skill, it never takes the step that's worse for it, and the offer
+  that it puts to you leaves out no step that's better for it than either of the two.
+- The sequence that's kept for `why` is the one that it acted on: it begins with its choice, and
+  goes on with its offer. A second one begins with the step that it turned down.
+- Both sequences last 2, 5 or 10 turns, unless the dance ends first. Each turn in them is legal and
+  starts where the last one ended, and each but the first is best play by both of you, as far as
+  the sequence looks.
+
+**The deal**
+- Every train starts level, with at least four legal steps, and six turns of best play leave it
+  within a pace of level. That's checked on every deal, and a train that fails is dealt again.
+
+The proofs stop short of text: they begin with the command that a line was read as, and end before
+anything is drawn or worded. The claims have their own copy of the rules in `help`, and don't read
+it. They cover the calls that return, so they don't show that nothing panics, or that dealing ends.
 
 ## What's only tested
-- Which passenger a pivot nudges and where to, and who sways on a bend.
-- How the position at the end of a search is valued, and that looking ahead wins dances.
-- Dealing the trains, reading what you type, and all that's printed, including the words of `why`.
+- Reading what you type, and that the options choose the train and the partner.
+- All that's printed. On every turn of 40 dances, the tests read the position and the bends to come
+  back from the screen, so your partner knows nothing that you don't. They also check each step's
+  picture and warning, the prompt and the verdict. On every turn of 20 dances with a novice and 20
+  with a regular, they compare `why` with the sequence that was kept.
+  The telling of a nudge or a bend is tested by examples.
+- That a fair train is found, how many passengers, trunks and bends it has, and that the bends
+  alternate.
+- That looking ahead wins dances.
 
 Array bounds, arithmetic and the other preconditions are checked at run time where the compiler
 can't rule them out.

@@ -8,7 +8,7 @@ import ./search
 const trunks = 4
 const passengers_of_each_kind = 4
 
-// A train is only used if best play keeps it within a pace of level for this many turns.
+// A train is only used if this many turns of best play leave it within a pace of level.
 const fair_turns = 6
 
 fn one_of<T: Copy>(edit rng: Rng, choices: [T]) -> T { choices[rng.below(choices.size)] }
@@ -65,7 +65,7 @@ pub fn train(number: u32) -> Dance {
   claim result.turn == 1 and result.ground(:you) == 0
   claim Step.all.count(step => result.is_legal(step)) >= 4
 
-  // For six turns, you can be sure of being at most a pace behind, but not of being two ahead.
+  // After six turns, you can be sure of being at most a pace behind, but not of being two ahead.
   claim search.can_secure(result, 6, -1) and not search.can_secure(result, 6, 2)
 
   var rng = random.new(number)

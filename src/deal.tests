@@ -19,7 +19,7 @@ test "every train starts level, full and with room to dance" (number: u32) {
   expect 3 <= start.bends.count(bend => bend is not none) <= 4
 }
 
-test "every train has four steps to start with, and stays within a pace for six turns" {
+test "every train has four steps to start with, and is within a pace after six turns" {
   start = train(u32(each(0..30)))
   expect start.legal_steps().size >= 4
   expect -1 <= search.score(start, 6) <= 1
