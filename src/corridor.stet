@@ -60,6 +60,8 @@ fn index(square: Square) -> Int {
 
 // Returns none outside the corridor.
 pub fn Crowd.at(self, square: Square) -> Occupant? {
+  claim (result is not none) == (0 <= square.column < 19 and 0 <= square.row < 3)
+
   if square.is_inside() { @cells[index(square)] } else { none }
 }
 

@@ -5,6 +5,10 @@ import ./couple { Couple, Dancer, Step }
 pub data Nudge { passenger: Occupant, from: Square, direction: Direction }
 
 fn is_vacant(square: Square, crowd: Crowd, couple: Couple) -> Bool {
+  // The claims below use this too, so a slip here would otherwise change them along with the code.
+  claim result
+    == (crowd.at(square) == :floor and every dancer: Dancer { couple.square(dancer) != square })
+
   crowd.is_clear(square) and couple.dancer_at(square) is none
 }
 

@@ -66,3 +66,12 @@ test "a bend comes after its turn's step and nudge, and only then" {
   expect sketch_of(bending) == "..... .P.c. .Y..."
   expect sketch_of(bending.after(:pivot)) == "..... YP.c. ....."
 }
+
+test "nudges and bends work the same at both ends of the corridor" {
+  left = each(0, 14)
+  nudged = sketched(".t... .YP.. .....", left: left).after(:giro)
+  expect nudged.crowd.at(Square { column: left, row: 0 }) == :tourist
+  bent = sketched("..... cYP.m .....", left: left, bend: :bottom).after(:side)
+  expect bent.crowd.at(Square { column: left, row: 2 }) == :cook
+  expect bent.crowd.at(Square { column: left + 4, row: 2 }) == :major
+}
