@@ -45,6 +45,8 @@ pub Offer is Shown {
 pub fn Offer.has(self, step: Step) -> Bool { step == @first or step == @second }
 
 pub fn Offer.other_than(self, step: Step) -> Step {
+  claim result != step and (result == @first or result == @second)
+
   if step == @first { @second } else { @first }
 }
 

@@ -23,7 +23,8 @@ pub type Exchange {
   pub readonly offer: Offer,
   pub readonly taken: Step,
 }
-  claim @before.allows(@offer) and @offer.has(@taken)
+  claim @before.allows(@offer)
+  claim @taken == @offer.first or @taken == @offer.second
 
 pub fn Exchange.new(before: Dance, offer: Offer, taken: Step) -> Exchange {
   proved require before.allows(offer), offer.has(taken)

@@ -7,6 +7,12 @@ test "the partner takes the step that goes its way" {
   expect best_choice(position, Offer { first: :back, second: :run }, 1) == :back
 }
 
+test "the line that's turned down begins with the other step, whichever was named first" {
+  (first, second) = each((Step.run, Step.back), (Step.back, Step.run))
+  made = plan(sketched("..... .YP.. .....", turn: 15), Offer { first, second }, :novice)
+  expect (made.chose.exchanges[0].taken, made.declined.exchanges[0].taken) == (Step.back, Step.run)
+}
+
 test "a leader offers the two steps that gain most" {
   exchange = best_exchange(sketched("..... .YP.. ....."), 1)
   expect (exchange.offer, exchange.taken) == (Offer { first: :walk, second: :run }, Step.walk)
