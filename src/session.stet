@@ -36,10 +36,19 @@ spec fn is_move(game: Game, steps: [Step]) -> Bool {
   }
 }
 
-// A move dances one of its steps, and anything else leaves the game as it was.
+// A move dances one of its steps, and anything else leaves the game as it was. The partner's plan
+// for an offer decides which step that is, and is kept for `why` until the next offer.
 spec fn is_answered(after: Game, before: Game, steps: [Step]) -> Bool {
   if not is_move(before, steps) { return after == before }
-  after.skill == before.skill
+  is_planned = match steps {
+    [first, second] => after.plan is some(plan)
+      and plan == partner.plan(before.position, Offer { first, second }, before.skill)
+      and after.position == plan.chose.exchanges[0].after()
+    else => after.plan == before.plan
+  }
+
+  is_planned
+    and after.skill == before.skill
     and any step in steps { after.position == before.position.after(step) }
 }
 

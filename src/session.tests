@@ -1,5 +1,6 @@
 import ./corridor { Occupant }
 import ./dance { Turn }
+import ./rehearsal { rehearse }
 import ./sketch { sketched }
 import ./view
 
@@ -64,6 +65,23 @@ test "each move is told, and followed by the scene that it led to" {
     == ["You offer side or back. Your partner takes the side.", ""] + narration.scene(session.game)
   followed = session.answer("o")
   expect followed == ["You take the ocho.", ""] + narration.scene(session.game)
+}
+
+test "a typed dance is the game's own, and why tells of it on every turn" {
+  number = u32(each(0..10))
+  var session = Session(number, :novice)
+  for game in rehearse(number, :novice)[1..] {
+    plan = game.plan else panic("the player has led")
+    before = session.game.position
+    _ = session.answer(match session.game.partners_offer() {
+      some(offer) if before.after(offer.first) == game.position => "{offer.first}"
+      some(offer) => "{offer.second}"
+      none => "{plan.chose.exchanges[0].offer}"
+    })
+
+    expect session.game == game
+    expect session.answer("why") == why.explain(game)
+  }
 }
 
 test "a forfeit says what was left, and who wins" {
