@@ -68,9 +68,13 @@ sequence that your partner foresaw. `help` has the steps, the passengers and the
 - Every train starts level, with at least four legal steps, and six turns of best play leave it
   within a pace of level. That's checked on every deal, and a train that fails is dealt again.
 
-The proofs stop short of text: they begin with the command that a line was read as, and end before
-anything is drawn or worded. The claims have their own copy of the rules in `help`, and don't read
-it. They cover the calls that return, so they don't show that nothing panics, or that dealing ends.
+**The program**
+- Nothing that you type can make it panic, and neither can any train or position. It can still run
+  out of memory, on a line of input that never ends.
+
+Apart from that, the proofs stop short of text: they begin with the command that a line was read as,
+and end before anything is drawn or worded. The claims have their own copy of the rules in `help`,
+and don't read it. They don't show that dealing ends.
 
 ## What's only tested
 - Reading what you type, and that the options choose the train and the partner.
@@ -82,6 +86,3 @@ it. They cover the calls that return, so they don't show that nothing panics, or
 - That a fair train is found, how many passengers, trunks and bends it has, and that the bends
   alternate.
 - That looking ahead wins dances.
-
-Array bounds, arithmetic and the other preconditions are checked at run time where the compiler
-can't rule them out.

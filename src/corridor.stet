@@ -29,7 +29,8 @@ pub table Windows | direction: Direction {
 // A square may lie outside the corridor, as the end of an illegal step can.
 pub data Square { column: Int, row: Int }
 
-pub fn Square.toward(self, direction: Direction, distance: Int = 1) -> Square {
+// This is inline so that each caller shows that its own sums can't overflow.
+pub inline fn Square.toward(self, direction: Direction, distance: Int = 1) -> Square {
   Square { column: @column + direction.columns * distance, row: @row + direction.rows * distance }
 }
 
@@ -46,6 +47,8 @@ pub table Occupant | symbol: Char | preferred: Direction? {
 }
 
 pub fn Occupant.is_passenger(self) -> Bool { @preferred is not none }
+
+pub type Passenger = Occupant where it.is_passenger()
 
 // Everything in the corridor but the couple.
 pub type Crowd { cells: [Occupant; length * width] }

@@ -51,7 +51,10 @@ pub fn Offer.other_than(self, step: Step) -> Step {
 }
 
 // The partner's square and foot follow from yours, so a broken embrace can't be written down.
+// An illegal run can leave you two squares outside the corridor, and no step goes further.
 pub data Couple { your_square: Square, your_facing: Direction, your_foot: Foot }
+  where -2 <= your_square.column < corridor.length + 2
+    and -2 <= your_square.row < corridor.width + 2
 
 pub fn Couple.square(self, dancer: Dancer) -> Square {
   if dancer is :you { @your_square } else { @your_square.toward(@your_facing) }
@@ -76,6 +79,7 @@ pub fn Couple.dancer_at(self, square: Square) -> Dancer? {
 }
 
 pub fn Couple.slid(self, direction: Direction) -> Couple {
+  require @your_square.is_inside()
   claim every dancer: Dancer { result.square(dancer) == @square(dancer).toward(direction) }
   claim result.your_foot == @your_foot
 

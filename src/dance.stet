@@ -54,8 +54,10 @@ pub fn Dance.is_legal(self, step: Step) -> Bool {
 
 pub fn Dance.legal_steps(self) -> List<Step> { Step.all.filter(step => @is_legal(step)) }
 
+pub fn Dance.can_dance(self, step: Step) -> Bool { not @is_at_station() and @is_legal(step) }
+
 pub fn Dance.allows(self, offer: Offer) -> Bool {
-  not @is_at_station() and @is_legal(offer.first) and @is_legal(offer.second)
+  @can_dance(offer.first) and @can_dance(offer.second)
 }
 
 // Returns none while the dance goes on.
@@ -109,7 +111,7 @@ pub fn Dance.bend_after(self, turn: Int) -> Windows? {
 }
 
 pub fn Dance.after(self, step: Step) -> Dance {
-  require not @is_at_station(), @is_legal(step)
+  require @can_dance(step)
   claim result.turn == @turn + 1 and result.leader() != @leader() and result.bends == @bends
   claim result.crowd.is_rearranged_from(@crowd)
 

@@ -11,7 +11,11 @@ const passengers_of_each_kind = 4
 // A train is only used if this many turns of best play leave it within a pace of level.
 const fair_turns = 6
 
-fn one_of<T: Copy>(edit rng: Rng, choices: [T]) -> T { choices[rng.below(choices.size)] }
+fn one_of<T: Copy>(edit rng: Rng, choices: [T]) -> T {
+  require choices.size > 0
+
+  choices[rng.below(choices.size)]
+}
 
 // The couple starts across the corridor, so that neither dancer faces their own end.
 fn deal_couple(edit rng: Rng) -> Couple {
@@ -23,6 +27,8 @@ fn deal_couple(edit rng: Rng) -> Couple {
 }
 
 fn seat(edit rng: Rng, edit crowd: Crowd, couple: Couple, occupant: Occupant, rows: [Int]) {
+  require rows.size > 0
+
   loop {
     square = Square { column: rng.below(corridor.length), row: one_of(edit rng, rows) }
     if crowd.is_clear(square) and couple.dancer_at(square) is none {

@@ -18,6 +18,7 @@ pub type Game {
 }
   claim if @plan is some(plan) {
     partner.is_foreseen(plan.chose, partner.promised_depth(@skill))
+      and partner.is_foreseen(plan.declined, partner.promised_depth(@skill))
   }
 
   // When the partner leads, its plan has an offer for this very position.

@@ -1,8 +1,8 @@
 // The ways that the crowd gets moved about.
-import ./corridor { Crowd, Direction, Occupant, Square, Windows }
+import ./corridor { Crowd, Direction, Occupant, Passenger, Square, Windows }
 import ./couple { Couple, Dancer, Step }
 
-pub data Nudge { passenger: Occupant, from: Square, direction: Direction }
+pub data Nudge { passenger: Passenger, from: Square, direction: Direction }
 
 fn is_vacant(square: Square, crowd: Crowd, couple: Couple) -> Bool {
   // The claims below use this too, so a slip here would otherwise change them along with the code.
@@ -74,6 +74,7 @@ fn nudge_at(from: Square, crowd: Crowd, couple: Couple) -> Nudge? {
 // A pivot nudges the first passenger who has room, of those next to where the swinging dancer
 // lands: the one who was swung past, the one on the far side, or the one at the dancer's back.
 pub fn nudge_by(step: Step, leader: Dancer, before: Couple, crowd: Crowd) -> Nudge? {
+  require before.your_square.is_inside()
   claim if result is some(nudge) { is_possible(nudge, crowd, before.after(step, leader)) }
   claim result == described_nudge(step, leader, before, crowd)
 
@@ -81,6 +82,14 @@ pub fn nudge_by(step: Step, leader: Dancer, before: Couple, crowd: Crowd) -> Nud
   after = before.after(step, leader)
   landing = after.square(swinger)
   far_side = before.facing(swinger)
+
+  // These three directions lead to the squares that help describes.
+  spec start = before.square(swinger)
+  spec center = before.square(swinger.other())
+  prove landing.toward(far_side.opposite()) == offset(landing, center, start)
+  prove landing.toward(far_side) == offset(landing, start, center)
+  prove landing.toward(after.facing(swinger).opposite()) == offset(landing, center, landing)
+
   for direction in [far_side.opposite(), far_side, after.facing(swinger).opposite()] {
     if nudge_at(landing.toward(direction), crowd, after) is some(nudge) { return nudge }
   }

@@ -1,4 +1,6 @@
 // Tango to the Dining Car. This module reads and prints lines, and the session does the rest.
+must not panic
+
 import cli
 import io
 import system

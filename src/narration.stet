@@ -1,11 +1,11 @@
 // Tells what has happened, and what the player can do next.
-import ./corridor { Occupant }
+import ./corridor { Passenger }
 import ./dance { Dance, Ending }
 import ./game { Game, Refusal }
 import ./partner { Exchange }
 import ./view
 
-fn reaction(passenger: Occupant) -> Str {
+fn reaction(passenger: Passenger) -> Str {
   match passenger {
     :cook => "saves the soup, and staggers"
     :tourist => "takes your picture, backing"

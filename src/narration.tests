@@ -1,5 +1,5 @@
 // These tests read the screen as a player would, and compare it with the game behind it.
-import ./corridor { Crowd, Direction, Square, Windows }
+import ./corridor { Crowd, Direction, Occupant, Square, Windows }
 import ./couple { Couple, Foot, Offer, Step }
 import ./dance { Bends, Turn }
 import ./rehearsal { rehearse }

@@ -74,6 +74,7 @@ pub data Plan { chose: Line, declined: Line }
 type Rank = (Int, Int)
 
 fn rank(position: Dance, step: Step, depth: Size) -> Rank {
+  require position.can_dance(step), depth >= 1
   claim result.0 == search.score_step(position, step, depth)
 
   (search.score_step(position, step, depth), position.after(step).ground(position.leader()))
@@ -91,6 +92,7 @@ pub fn best_choice(position: Dance, offer: Offer, depth: Size) -> Step {
 
 // The two entries that rank highest, with the better one first.
 fn two_best(ranked: [(Step, Rank)]) -> ((Step, Rank), (Step, Rank)) {
+  require ranked.size >= 2, ranked[0].0 != ranked[1].0
   claim ranked.has(result.0) and ranked.has(result.1) and result.0.0 != result.1.0
   claim result.1.1.0 <= result.0.1.0
   claim every entry in ranked {

@@ -77,7 +77,7 @@ pub fn score(position: Dance, depth: Size) -> Int {
 
 // What it's worth to the leader if this step happens, where `depth` counts the step's own turn.
 pub fn score_step(position: Dance, step: Step, depth: Size) -> Int {
-  require depth >= 1
+  require position.can_dance(step), depth >= 1
   claim -unbeatable < result < unbeatable
   claim every target in 1 - unbeatable..=unbeatable {
     (result >= target) == not can_secure(position.after(step), depth - 1, 1 - target)
@@ -89,8 +89,10 @@ pub fn score_step(position: Dance, step: Step, depth: Size) -> Int {
 // This is alpha-beta pruning, on the second-best step. A score outside `low..=high` can't change
 // the caller's decision, so all that's reported of one is which side it falls on.
 fn score_between(position: Dance, depth: Size, low: Int, high: Int) -> Int {
+  require -unbeatable <= low < high <= unbeatable
+  decreases dance.turns + 1 - position.turn
   claim every target in low + 1..=high { (result >= target) == can_secure(position, depth, target) }
-  claim if -unbeatable <= low < high <= unbeatable { -unbeatable < result < unbeatable }
+  claim -unbeatable < result < unbeatable
 
   if depth == 0 or position.ending() is not none { return appraise(position) }
 
@@ -102,12 +104,10 @@ fn score_between(position: Dance, depth: Size, low: Int, high: Int) -> Int {
         and (second >= target) == (securing(position, Step.all[..tried], depth, target) >= 2)
     }
 
-    invariant if -unbeatable <= low < high <= unbeatable {
+    invariant low <= second <= best < unbeatable and second < high
+    invariant {
       legal = Step.all[..tried].count(earlier => position.is_legal(earlier))
-      low <= second <= best < unbeatable
-        and second < high
-        and (legal < 1 or best > -unbeatable)
-        and (legal < 2 or second > -unbeatable)
+      (legal < 1 or best > -unbeatable) and (legal < 2 or second > -unbeatable)
     }
 
     if not position.is_legal(step) { continue }
@@ -132,6 +132,7 @@ fn score_between(position: Dance, depth: Size, low: Int, high: Int) -> Int {
 
 proof fn takes_two_steps(position: Dance, depth: Int) {
   require depth >= 1, position.ending() is none
+  claim Step.all.count(step => position.is_legal(step)) >= 2
   claim every target: Int {
     can_secure(position, depth, target) == (securing(position, Step.all, depth, target) >= 2)
   }

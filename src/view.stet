@@ -4,6 +4,7 @@ import ./couple { Step }
 import ./dance { Dance }
 
 const card_width = 16
+const card_height = corridor.width + 3  // There's a heading above the picture, and two notes below.
 const cards_per_row = 5
 
 // A step and its nudge stay within this many columns of the couple's leftmost one.
@@ -79,6 +80,9 @@ pub fn overview(position: Dance) -> List<Text> {
 
 // Shows the couple's surroundings once the step, its nudge and any bend are over.
 fn card(position: Dance, step: Step) -> List<Text> {
+  require position.can_dance(step)
+  claim result.size == card_height
+
   next = position.after(step)
   middle = min(position.couple.square(:you).column, position.couple.square(:partner).column)
   var lines: List<Text> = ["{step} {signed(next.ground(:you) - position.ground(:you))}"]
@@ -104,11 +108,13 @@ fn card(position: Dance, step: Step) -> List<Text> {
 
 // Lays out a card for each step, side by side. A blank line goes above each row of cards.
 pub fn cards(position: Dance, steps: [Step]) -> List<Text> {
+  require steps.all(step => position.can_dance(step))
+
   var lines = List<Text>()
   for group in steps.chunks(cards_per_row) {
     lines.push("")
     row = group.map(step => card(position, step))
-    for index in 0..row[0].size {
+    for index in 0..card_height {
       line = row.map(card_lines => card_lines[index].pad_end(card_width)).join("")
       if not line.is_blank() { lines.push(line.trim_end()) }
     }
