@@ -32,6 +32,18 @@ test "the options choose the train and the partner, who is a regular by default"
   })
 }
 
+test "the train is picked by chance, and its number brings the same one back" with scenarios {
+  with_program(() => {
+    openings = List.filled_by(5, _ => run_command("").stdout)
+    expect Set.of(openings).size > 1
+    for opening in openings {
+      heading = opening.lines().first_where(line => line.starts_with("Train "))
+      number = heading?.words().get(1) else panic("the opening names the train")
+      expect run_command("--train {number.trim_suffix(",")}").stdout == opening
+    }
+  })
+}
+
 test "each answer is printed whole, and then the next prompt" with scenarios {
   typed = ["side back", "why", "waltz", "", "ocho", "help", "look"]
   var session = Session(1, :regular)

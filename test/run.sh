@@ -19,3 +19,9 @@ done
 # A huge line that isn't text is just another mistake.
 head -c 1000000 /dev/zero | tr '\0' '\377' | "$PROGRAM" > out
 grep -q "not a step or a command" out
+
+# Input that can't be read is reported, and isn't mistaken for its end.
+code=0
+"$PROGRAM" < . > out 2> errors || code=$?
+test "$code" = 2
+grep -q "^tango: .*standard input" errors
