@@ -210,7 +210,6 @@ pub fn sway(edit crowd: Crowd, edit couple: Couple, windows: Windows) {
 
   sway_row(edit crowd, edit couple, windows, 1)
   spec halfway = crowd
-  spec halfway_couple = couple
   sway_row(edit crowd, edit couple, windows, if windows is :top { 2 } else { 0 })
 
   prove couple == swayed_couple(old crowd, old couple, windows)
@@ -223,16 +222,8 @@ pub fn sway(edit crowd: Crowd, edit couple: Couple, windows: Windows) {
     spec middle = from_windows(windows, column, 1)
     spec far = from_windows(windows, column, 2)
     spec moves = leaves_middle(old crowd, old couple, windows, column)
-    prove if (old crowd).has_passenger(middle) {
-      (halfway_couple.dancer_at(near) is none) == ((old couple).dancer_at(near) is none)
-    }
-
     prove halfway.at(near) == (old crowd).at(if moves { middle } else { near })
     prove halfway.at(middle) == (if moves { :floor } else { (old crowd).at(middle) })
-
     prove halfway.at(far) == (old crowd).at(far)
-    prove crowd.at(near) == halfway.at(near)
-    prove crowd.at(middle) == after_row(halfway, couple, windows, far.row, middle)
-    prove crowd.at(far) == after_row(halfway, couple, windows, far.row, far)
   }
 }
