@@ -77,7 +77,8 @@ and end before anything is drawn or worded. The claims have their own copy of th
 and don't read it. They don't show that dealing ends.
 
 ## What's only tested
-- Reading what you type, and that the options choose the train and the partner.
+- Reading what you type, that the options choose the train and the partner, and that the train is
+  otherwise picked by chance.
 - All that's printed. On every turn of 40 dances, the tests read the position and the bends to come
   back from the screen, so your partner knows nothing that you don't. They also check each step's
   picture and warning, the prompt and the verdict. On every turn of 20 dances with a novice and 20
