@@ -1,22 +1,7 @@
 # Notes
 
 ## Open questions about the spec
-- **What if nobody has gained ground at the station?** It's a draw.
-- **May a pivot land on the passenger whom it nudges?** No, since a step needs clear floor. It
-  nudges someone beside the landing, so a nudge never decides whether a step is legal.
-- **Does "everyone" in a bend include the couple?** Yes. It doesn't include luggage.
-- **Which side are the windows on?** Both. Each bend is announced with the side that it sways to.
-- **Must a fair train be within a pace of level on each of its first six turns?** No, only once
-  they're over. Best play swings further on the way in 92 of the first 100 trains, so the stricter
-  rule would give most numbers a different corridor.
-- **Must a fair train be a draw with perfect play?** No. Of the first 100, the player can force a win
-  in 45 and the partner in 30, and 25 are draws. Searching all 16 turns would take seconds a deal.
-- **Does a foot "reach" clear floor if it passes someone on the way?** Yes. Only the landing counts,
-  so a back step or any pivot may cut the corner of a passenger or a trunk.
-- **Must every step free the other foot?** No. A step of two beats shifts the weight twice.
-- **Are two steps still two if a bend brings them to the same place?** Yes, so they make an offer.
-- **Should the partner search again for its own offer?** It doesn't, so that one `why` covers both
-  of its decisions. A novice's offer therefore looks no further than its own turn.
+None.
 
 ## Rules that must always hold
 1. I can offer a step exactly when it brings both of us onto clear floor, and so can my partner.
@@ -28,16 +13,33 @@
 6. My partner really searches, from nothing but what I can see, and `why` shows the very sequence
    that it acted on.
 7. A typing mistake or a question never costs me a turn.
+8. After an undo, the dance goes on exactly as if the undone turns had never been danced, apart from
+   the count of help.
+9. If I follow every hint from some turn on, I never finish worse than the outlook given on that
+   turn, against any partner.
+10. `try` shows just what those steps would really do, and `try`, `hint` and `review` never change
+    the dance, my partner's decisions or `why`.
 
 ## Other rules
 The game's `help` (src/help.stet) gives the steps, the nudges and the bends.
 - You always lead first, so your partner leads last.
+- If nobody has gained ground at the station, it's a draw.
+- Only a step's landing has to be clear, so a back step or any pivot may cut the corner of a
+  passenger or a trunk.
+- A pivot can't land on the passenger whom it nudges, so a nudge never decides whether a step is
+  legal.
+- A step of two beats shifts the weight twice, and so leaves the same foot free.
+- There are windows on both sides, and each bend is announced with the side that it sways to. It
+  sways the couple too, but not the luggage.
+- Two steps make an offer even if a bend brings them to the same place.
 - The corridor is 19 squares long. Its ends are walls, and reaching one doesn't end the dance.
 - A couple that's boxed in on arrival doesn't forfeit, since nobody has to lead.
 - Each train has 16 passengers, 4 trunks by the windows, and 3 or 4 bends on alternating sides.
 - A train is only dealt if you start with at least four legal steps, and six turns of best play
-  leave it within a pace of level. The partner's skill doesn't affect the deal.
+  leave it within a pace of level. The partner's skill doesn't affect the deal. Best play may swing
+  further before those six turns are over, and the outlook at the start needn't be a draw.
 - The partner thinks once a round, when you offer, so one `why` covers its choice and its next offer.
+  It doesn't search again for that offer, so a novice's looks no further than its own turn.
   You may ask before you choose, even though that gives away your best reply.
 - `why` mentions each foreseen bend, and says whether the couple has room to sway in it.
 - `why` says that you surprised the partner only if your choice led to a position that it didn't
@@ -45,3 +47,23 @@ The game's `help` (src/help.stet) gives the steps, the nudges and the bends.
 - The partner lists its two steps in the usual order, and not by which it prefers.
 - The end of the input ends the program quietly, with exit code 0, as `quit` does.
   Input that can't be read is reported, with exit code 2.
+
+### Lessons
+- The outlook is your result if both dancers play perfectly to the very end, whatever the partner's
+  skill. An offer that's already made stands.
+- `hint` ranks steps by outlook, then by their score for you in a regular's five-turn search, and
+  then by the usual order. It's refused once the dance is over.
+- `try` takes one step a turn. On the partner's lead, the first has to be on offer, and later ones
+  need only be legal. It reports just the first step that can't be danced, and calls one illegal
+  if it's both illegal and unoffered. Once the dance is over, every step is past the ending.
+- Each imagined line begins with `~`. A nudge or a bend goes below its turn's line, as in `why`. An
+  imagined ending has no line about help.
+- `undo` takes back one turn, and `undo N` returns to your decision on a turn that's been danced on
+  this train. N is written in digits alone.
+- `review` is refused until the dance is over. It lists each offer and choice that changed the
+  outlook, and leaves out undone turns.
+- Each `hint` or `undo` that isn't refused counts once, even a repeated hint. `try` and `review`
+  don't count. The verdict gives both counts unless both are 0, and so does `look` after the ending.
+  Only `again` clears them.
+- A refusal says what's wrong and changes nothing. Every line fits 80 columns, and every answer
+  comes within two seconds.
