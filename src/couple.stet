@@ -50,6 +50,10 @@ pub fn Offer.other_than(self, step: Step) -> Step {
   if step == @first { @second } else { @first }
 }
 
+pub fn Offer.in_usual_order(self) -> Offer {
+  if Int(@first) < Int(@second) { self } else { Offer { first: @second, second: @first } }
+}
+
 // The partner's square and foot follow from yours, so a broken embrace can't be written down.
 // An illegal run can leave you two squares outside the corridor, and no step goes further.
 pub data Couple { your_square: Square, your_facing: Direction, your_foot: Foot }

@@ -1,6 +1,8 @@
 // The turns of one dance between the player and the partner.
+import ./coach { Hint }
 import ./couple { Offer, Step }
 import ./dance { Dance }
+import ./outlook { Solver }
 import ./partner { Exchange, Plan, Skill }
 import ./search
 
@@ -58,6 +60,15 @@ pub fn Game.partners_offer(self) -> Offer? {
   if @position.leader() is :you or @position.ending() is not none { return none }
   plan = @plan else panic("the partner plans before it leads")
   plan.chose.exchanges[1].offer
+}
+
+pub fn Game.hint(self) -> Hint {
+  if @position.ending() is not none { fail Refusal.dance_is_over }
+  var solver = Solver()
+  match @partners_offer() {
+    some(offer) => coach.hint_for_choice(edit solver, @position, offer)
+    none => coach.hint_for_offer(edit solver, @position)
+  }
 }
 
 // The player offers, and the partner chooses.

@@ -43,10 +43,15 @@ pub const rules = """
   Each shows a step's result, after any nudge and bend. +2 is two paces your way.
   "frees left" means that your left foot will be the free one.
 
+  THE LESSONS
+  The outlook is your result (win, draw or loss) if you both play perfectly to
+  the very end, whatever your partner's skill. An offer that's been made stands.
+
   WHAT TO TYPE
     walk side  offer two steps; first letters will do, as in w s
     walk       choose one of your partner's two
     why        hear what your partner foresaw, step by step
+    hint       see the outlook after each step that you may name, and get advice
     look       see the corridor again
     again      board the next train, once this dance is over
     help       read this

@@ -4,6 +4,7 @@ import ./couple { Offer, Step }
 import ./deal
 import ./game { Game }
 import ./help
+import ./lesson
 import ./narration
 import ./partner { Skill }
 import ./why
@@ -66,6 +67,7 @@ pub fn Session.answer(edit self, line: Str) -> List<Text> {
   match command.parse(line) {
     :steps(steps) => @dance(steps) catch reason { [narration.refusal(reason)] }
     :keyword(:why) => why.explain(@game)
+    :keyword(:hint) => lesson.hint(@game.hint()) catch reason { [narration.refusal(reason)] }
     :keyword(:look) => narration.scene(@game)
     :keyword(:again) => @board_next_train()
     :keyword(:help) => help.rules.lines().map(rule => copy rule)

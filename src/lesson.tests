@@ -1,0 +1,66 @@
+// These tests take lessons as a player would, by typing and reading.
+import ./partner { Skill }
+import ./session { Session }
+
+// Train 1 with a regular, once these lines have been typed.
+fn after_typing(lines: [Str]) -> Session {
+  var session = Session(1, :regular)
+  for line in lines { _ = session.answer(line) }
+  session
+}
+
+// The player forfeits on turn 5.
+fn lost_dance() -> Session { after_typing(["giro back", "side", "giro ocho", "side"]) }
+
+test "a hint on your lead gives the outlook after each legal step, and advises two" {
+  var session = Session(1, :regular)
+  expect session.answer("hint") == [
+    "side: draw",
+    "back: loss",
+    "pivot: draw",
+    "giro: draw",
+    "ocho: win",
+    "Outlook: draw. Advice: giro ocho.",
+  ]
+}
+
+test "a hint on your partner's lead keeps to the offer, and advises one step" {
+  var session = after_typing(["giro back"])
+  expect session.answer("hint") == ["side: loss", "giro: draw", "Outlook: draw. Advice: giro."]
+}
+
+test "the usual order settles a tie in a hint, whoever the partner is" {
+  var session = Session(14, each(Skill.all))
+  expect session.answer("hint") == [
+    "side: loss",
+    "pivot: win",
+    "giro: loss",
+    "ocho: loss",
+    "Outlook: loss. Advice: side pivot.",
+  ]
+}
+
+test "a hint makes use of the partner's slip" {
+  var session = after_typing(["ocho pivot"])
+  expect session.answer("hint").last() == "Outlook: win. Advice: pivot."
+}
+
+test "following the hints wins train 35" {
+  var session = Session(35, :regular), answer = List<Text>()
+  for advice in [
+    "pivot ocho", "walk", "walk side", "walk", "walk side", "walk", "walk side", "walk",
+    "side pivot",
+  ] {
+    expect session.answer("hint").last() == "Outlook: win. Advice: {advice}."
+    answer = session.answer(advice)
+  }
+
+  expect answer.last()
+    == "Your partner forfeits with a bow, and will be paying for dinner. You win!"
+}
+
+test "a hint is refused once the dance is over" {
+  var session = lost_dance()
+  expect session.answer("hint") == ["This dance is over."]
+  expect session == lost_dance()
+}
