@@ -3,11 +3,19 @@ import ./couple { Step }
 
 pub type Keyword = why | hint | look | again | help | quit
 
-pub type Command = keyword(Keyword) | steps(List<Step>) | unknown
+pub type Command = keyword(Keyword) | steps(List<Step>) | undo(turn: Int?) | bad_undo | unknown
 
 // A step goes by its name or its first letter.
 fn parse_step(word: Str) -> Step? {
   Step.all.first_where(step => word == step.name or word == step.name.first_bytes(1))
+}
+
+fn parse_undo(words: [Str]) -> Command {
+  match words {
+    [] => :undo(none)
+    [word] if word.parse_digits(10) is some(turn) => :undo(turn)
+    else => :bad_undo
+  }
 }
 
 // A blank line is a list of no steps.
@@ -15,8 +23,11 @@ pub fn parse(line: Str) -> Command {
   text = line.lower_ascii().replace(",", " ")
   if Keyword.from_name(text.trim()) is some(keyword) { return :keyword(keyword) }
 
+  words = text.words().list()
+  if words is ["undo", ..] { return parse_undo(words[1..]) }
+
   var steps = List<Step>()
-  for word in text.words() {
+  for word in words {
     if word == "or" { continue }
     steps.push(parse_step(word) else return :unknown)
   }
@@ -29,6 +40,8 @@ expect parse("walk, or P") == :steps([:walk, :pivot])
 expect parse("w r s b p g o") == :steps(Step.all)
 expect parse("") == :steps([])
 expect parse("walk waltz") == :unknown
+expect parse("undo") == :undo(none)
+expect parse(" UNDO  12 ") == :undo(12)
 
 test "a step goes by its name or its first letter, and a slip of the finger is no step" {
   step = each(Step.all)

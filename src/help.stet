@@ -52,6 +52,8 @@ pub const rules = """
     walk       choose one of your partner's two
     why        hear what your partner foresaw, step by step
     hint       see the outlook after each step that you may name, and get advice
+    undo       take back the latest turn, even after the ending
+    undo 3     return to your decision on turn 3, once it's been danced
     look       see the corridor again
     again      board the next train, once this dance is over
     help       read this

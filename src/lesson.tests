@@ -64,3 +64,46 @@ test "a hint is refused once the dance is over" {
   expect session.answer("hint") == ["This dance is over."]
   expect session == lost_dance()
 }
+
+const nothing_to_undo = "Nothing has been danced on this train, so there's nothing to undo."
+
+test "an undo brings back the partner's offer and why, even after the ending" {
+  var session = lost_dance()
+  expect session.answer("undo")[2].starts_with("Turn 4 of 16.")
+  expect session.prompt() == "Choose side or back. (Or ask why.)"
+
+  expect session.answer("undo")[2].starts_with("Turn 3 of 16.")
+  expect session.answer("why")[0].ends_with("what I foresaw on turn 1:")
+  expect session.answer("why").has("But you surprised me on turn 2.")
+
+  expect session.answer("undo 2")[2].starts_with("Turn 2 of 16.")
+  expect session.prompt() == "Choose side or giro. (Or ask why.)"
+  expect not session.answer("why").any(line => line.contains("surprised"))
+
+  expect session.answer("undo 1")[2].starts_with("Turn 1 of 16.")
+  expect session.answer("why") == ["\"I haven't had to decide anything yet. Make me an offer.\""]
+  expect session.answer("undo") == [nothing_to_undo]
+}
+
+test "an undo to a turn that hasn't been danced is refused" {
+  var session = after_typing(["giro back", "side", "giro ocho", "side", "undo", "undo"])
+  before = session
+  for turn in [3, 0, 17] {
+    expect session.answer("undo {turn}")
+      == ["Turn {turn} hasn't been danced. The latest was turn 2."]
+  }
+
+  for rest in ["x", "-1", "+1", "1.0", "1 2", "99999999999999999999999"] {
+    expect session.answer("undo {rest}")
+      == ["Type undo by itself, or with the number of a turn that's been danced."]
+  }
+
+  expect session == before
+}
+
+test "an undo never reaches the previous train" {
+  var session = lost_dance()
+  _ = session.answer("again")
+  expect session.answer(each("undo", "undo 1")) == [nothing_to_undo]
+  expect session == Session(2, :regular)
+}

@@ -6,10 +6,18 @@ import ./game { Game }
 import ./help
 import ./lesson
 import ./narration
-import ./partner { Skill }
+import ./partner { Exchange, Skill }
 import ./why
 
-pub type Session { train: u32, game: Game, pub readonly has_quit: Bool = false }
+// The whole game is kept, so an undo brings back the partner's plan along with the position.
+data Danced { before: Game, exchange: Exchange }
+
+pub type Session {
+  train: u32,
+  game: Game,
+  past: List<Danced> = [],  // This train's turns, in order, without any that were undone.
+  pub readonly has_quit: Bool = false,
+}
 
 pub fn Session.new(train: u32, skill: Skill) -> Session {
   claim result.train == train and result.game == Game(deal.train(train), skill)
@@ -57,6 +65,8 @@ pub fn Session.answer(edit self, line: Str) -> List<Text> {
   spec before = old @game
   claim match command.parse(line) {
     :steps(steps) => is_answered(@game, before, steps)
+    :undo(turn) if (old @past).get((turn else (old @past).size) - 1) is some(danced) =>
+      @game == danced.before
     :keyword(:again) if before.position.ending() is not none =>
       @game == Game(deal.train(old @train +% 1), before.skill)
     else => @game == before
@@ -66,6 +76,7 @@ pub fn Session.answer(edit self, line: Str) -> List<Text> {
 
   match command.parse(line) {
     :steps(steps) => @dance(steps) catch reason { [narration.refusal(reason)] }
+    :undo(turn) => @undo(turn else @past.size)
     :keyword(:why) => why.explain(@game)
     :keyword(:hint) => lesson.hint(@game.hint()) catch reason { [narration.refusal(reason)] }
     :keyword(:look) => narration.scene(@game)
@@ -75,6 +86,7 @@ pub fn Session.answer(edit self, line: Str) -> List<Text> {
       @has_quit = true
       ["Thank you for the dance."]
     }
+    :bad_undo => ["Type undo by itself, or with the number of a turn that's been danced."]
     :unknown => ["That's not a step or a command. Type help to see them all."]
   }
 }
@@ -85,9 +97,24 @@ fn Session.board_next_train(edit self) -> List<Text> {
   @opening()
 }
 
+fn Session.undo(edit self, turn: Int) -> List<Text> {
+  if @past.is_empty() {
+    return ["Nothing has been danced on this train, so there's nothing to undo."]
+  }
+
+  if not 1 <= turn <= @past.size {
+    return ["Turn {turn} hasn't been danced. The latest was turn {@past.size}."]
+  }
+
+  @game = @past[turn - 1].before
+  @past.truncate(turn - 1)
+  ["You retrace your steps to turn {turn}.", ""] + narration.scene(@game)
+}
+
 fn Session.dance(edit self, steps: [Step]) -> List<Text> {
   claim is_answered(@game, old @game, steps)
 
+  before = @game
   exchange = match steps {
     [] => return []
     [step] => @game.follow(step)
@@ -95,5 +122,6 @@ fn Session.dance(edit self, steps: [Step]) -> List<Text> {
     else => return ["An offer is two different steps, and a choice is one."]
   }
 
+  @past.push(Danced { before, exchange })
   narration.exchange(exchange) + [""] + narration.scene(@game)
 }

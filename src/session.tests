@@ -67,20 +67,41 @@ test "each move is told, and followed by the scene that it led to" {
   expect followed == ["You take the ocho.", ""] + narration.scene(session.game)
 }
 
+// What the player types to get from one game of a rehearsal to the next.
+fn typed_move(game: Game, next: Game) -> Text {
+  plan = next.plan else panic("the player has led")
+  match game.partners_offer() {
+    some(offer) if game.position.after(offer.first) == next.position => "{offer.first}"
+    some(offer) => "{offer.second}"
+    none => "{plan.chose.exchanges[0].offer}"
+  }
+}
+
 test "a typed dance is the game's own, and why tells of it on every turn" {
   number = u32(each(0..10))
   var session = Session(number, :novice)
   for game in rehearse(number, :novice)[1..] {
-    plan = game.plan else panic("the player has led")
-    before = session.game.position
-    _ = session.answer(match session.game.partners_offer() {
-      some(offer) if before.after(offer.first) == game.position => "{offer.first}"
-      some(offer) => "{offer.second}"
-      none => "{plan.chose.exchanges[0].offer}"
-    })
-
+    _ = session.answer(typed_move(session.game, game))
     expect session.game == game
     expect session.answer("why") == why.explain(game)
+  }
+}
+
+test "an undo to any turn brings back the session as it was then" {
+  number = u32(each(0..10))
+  var session = Session(number, :novice), earlier = List<Session>()
+  for game in rehearse(number, :novice)[1..] {
+    earlier.push(session)
+    _ = session.answer(typed_move(session.game, game))
+  }
+
+  finished = session
+  for index, then in reverse earlier {
+    var jumped = copy finished
+    expected = ["You retrace your steps to turn {index + 1}.", ""] + narration.scene(then.game)
+    expect jumped.answer("undo {index + 1}") == expected
+    expect session.answer("undo") == expected
+    expect jumped == then and session == then
   }
 }
 
