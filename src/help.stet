@@ -46,6 +46,7 @@ pub const rules = """
   THE LESSONS
   The outlook is your result (win, draw or loss) if you both play perfectly to
   the very end, whatever your partner's skill. An offer that's been made stands.
+  The verdict says how many hints and undos helped you on that train.
 
   WHAT TO TYPE
     walk side  offer two steps; first letters will do, as in w s

@@ -55,8 +55,10 @@ test "following the hints wins train 35" {
     answer = session.answer(advice)
   }
 
-  expect answer.last()
-    == "Your partner forfeits with a bow, and will be paying for dinner. You win!"
+  expect answer.last_items(2) == [
+    "Your partner forfeits with a bow, and will be paying for dinner. You win!",
+    "Helped by 9 hints and 0 undos.",
+  ]
 }
 
 test "a hint is refused once the dance is over" {
@@ -105,5 +107,27 @@ test "an undo never reaches the previous train" {
   var session = lost_dance()
   _ = session.answer("again")
   expect session.answer(each("undo", "undo 1")) == [nothing_to_undo]
+  expect session == Session(2, :regular)
+}
+
+test "the verdict counts the hints and undos that weren't refused, until the next train" {
+  (typed, help) = each(
+    ("undo; undo; undo 3; undo x; undo 2; undo 1; undo", "0 hints and 4 undos"),
+    ("hint; undo 1", "0 hints and 1 undo"),
+    ("undo; hint; undo 1", "1 hint and 2 undos"),
+    ("undo; hint; hint; undo 1", "2 hints and 2 undos"),
+  )
+
+  var session = lost_dance()
+  verdict = session.answer("look")
+  expect not verdict.join(" ").contains("Helped")
+  for line in "{typed}; giro back; side; giro ocho".split(';') {
+    expect not session.answer(line).join(" ").contains("Helped")
+  }
+
+  helped = verdict + ["Helped by {help}."]
+  expect session.answer("side").last_items(helped.size) == helped
+  expect session.answer("look") == helped
+  _ = session.answer("again")
   expect session == Session(2, :regular)
 }

@@ -4,7 +4,7 @@ import ./couple { Offer, Step }
 import ./deal
 import ./game { Game }
 import ./help
-import ./lesson
+import ./lesson { Aid }
 import ./narration
 import ./partner { Exchange, Skill }
 import ./why
@@ -16,6 +16,7 @@ pub type Session {
   train: u32,
   game: Game,
   past: List<Danced> = [],  // This train's turns, in order, without any that were undone.
+  aids: List<Aid> = [],     // An undo adds to these, and takes none back.
   pub readonly has_quit: Bool = false,
 }
 
@@ -26,7 +27,16 @@ pub fn Session.new(train: u32, skill: Skill) -> Session {
 }
 
 pub fn Session.opening(self) -> List<Text> {
-  ["Train {@train}, with a {@game.skill} for a partner.", ""] + narration.scene(@game)
+  ["Train {@train}, with a {@game.skill} for a partner.", ""] + @scene()
+}
+
+fn Session.scene(self) -> List<Text> {
+  var lines = narration.scene(@game)
+  if @game.position.ending() is not none and not @aids.is_empty() {
+    lines.push(lesson.helped_by(@aids))
+  }
+
+  lines
 }
 
 pub fn Session.prompt(self) -> Text { narration.prompt(@game) }
@@ -78,8 +88,8 @@ pub fn Session.answer(edit self, line: Str) -> List<Text> {
     :steps(steps) => @dance(steps) catch reason { [narration.refusal(reason)] }
     :undo(turn) => @undo(turn else @past.size)
     :keyword(:why) => why.explain(@game)
-    :keyword(:hint) => lesson.hint(@game.hint()) catch reason { [narration.refusal(reason)] }
-    :keyword(:look) => narration.scene(@game)
+    :keyword(:hint) => @hint() catch reason { [narration.refusal(reason)] }
+    :keyword(:look) => @scene()
     :keyword(:again) => @board_next_train()
     :keyword(:help) => help.rules.lines().map(rule => copy rule)
     :keyword(:quit) => {
@@ -97,6 +107,12 @@ fn Session.board_next_train(edit self) -> List<Text> {
   @opening()
 }
 
+fn Session.hint(edit self) -> List<Text> {
+  given = @game.hint()
+  @aids.push(:hint)
+  lesson.hint(given)
+}
+
 fn Session.undo(edit self, turn: Int) -> List<Text> {
   if @past.is_empty() {
     return ["Nothing has been danced on this train, so there's nothing to undo."]
@@ -108,7 +124,8 @@ fn Session.undo(edit self, turn: Int) -> List<Text> {
 
   @game = @past[turn - 1].before
   @past.truncate(turn - 1)
-  ["You retrace your steps to turn {turn}.", ""] + narration.scene(@game)
+  @aids.push(:undo)
+  ["You retrace your steps to turn {turn}.", ""] + @scene()
 }
 
 fn Session.dance(edit self, steps: [Step]) -> List<Text> {
@@ -123,5 +140,5 @@ fn Session.dance(edit self, steps: [Step]) -> List<Text> {
   }
 
   @past.push(Danced { before, exchange })
-  narration.exchange(exchange) + [""] + narration.scene(@game)
+  narration.exchange(exchange) + [""] + @scene()
 }

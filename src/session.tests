@@ -87,7 +87,7 @@ test "a typed dance is the game's own, and why tells of it on every turn" {
   }
 }
 
-test "an undo to any turn brings back the session as it was then" {
+test "an undo to any turn brings back the session as it was, apart from the count of help" {
   number = u32(each(0..10))
   var session = Session(number, :novice), earlier = List<Session>()
   for game in rehearse(number, :novice)[1..] {
@@ -101,7 +101,8 @@ test "an undo to any turn brings back the session as it was then" {
     expected = ["You retrace your steps to turn {index + 1}.", ""] + narration.scene(then.game)
     expect jumped.answer("undo {index + 1}") == expected
     expect session.answer("undo") == expected
-    expect jumped == then and session == then
+    expect jumped == Session { ..then, aids: [:undo] }
+    expect session == Session { ..then, aids: List.filled(earlier.size - index, Aid.undo) }
   }
 }
 
