@@ -1,7 +1,7 @@
 // What the player can type.
 import ./couple { Step }
 
-pub type Keyword = why | hint | look | again | help | quit
+pub type Keyword = why | hint | review | look | again | help | quit
 
 pub type Command = keyword(Keyword) | steps(List<Step>) | undo(turn: Int?) | bad_undo | unknown
 

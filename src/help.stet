@@ -46,6 +46,7 @@ pub const rules = """
   THE LESSONS
   The outlook is your result (win, draw or loss) if you both play perfectly to
   the very end, whatever your partner's skill. An offer that's been made stands.
+  A slip is an offer or a choice that changes the outlook.
   The verdict says how many hints and undos helped you on that train.
 
   WHAT TO TYPE
@@ -55,6 +56,7 @@ pub const rules = """
     hint       see the outlook after each step that you may name, and get advice
     undo       take back the latest turn, even after the ending
     undo 3     return to your decision on turn 3, once it's been danced
+    review     once the dance is over, see each slip, with advice for yours
     look       see the corridor again
     again      board the next train, once this dance is over
     help       read this

@@ -59,6 +59,9 @@ test "following the hints wins train 35" {
     "Your partner forfeits with a bow, and will be paying for dinner. You win!",
     "Helped by 9 hints and 0 undos.",
   ]
+
+  expect session.answer("hint") == ["This dance is over."]
+  expect session.answer("review") == ["At the start: a win.", "You made no slip."]
 }
 
 test "a hint is refused once the dance is over" {
@@ -130,4 +133,45 @@ test "the verdict counts the hints and undos that weren't refused, until the nex
   expect session.answer("look") == helped
   _ = session.answer("again")
   expect session == Session(2, :regular)
+}
+
+test "a review lists each slip in order, and leaves out undone turns" {
+  expected: List<Text> = [
+    "At the start: a draw.",
+    "turn 1: your offer turned a draw into a loss. Better: giro ocho.",
+    "turn 1: your partner's choice turned a loss into a draw.",
+    "turn 2: your choice turned a draw into a loss. Better: giro.",
+  ]
+
+  var session = lost_dance()
+  expect session.answer("review") == expected
+  expect session == lost_dance()
+  for line in [
+    "undo 1", "ocho pivot", "pivot", "undo 1", "giro back", "side", "giro ocho", "side",
+  ] {
+    _ = session.answer(line)
+  }
+
+  expect session.answer("review") == expected
+}
+
+test "a review is refused until the dance is over, and again once the ending is undone" {
+  var session = each(Session(1, :regular), lost_dance())
+  _ = session.answer("undo")
+  before = session
+  expect session.answer("review") == ["A review has to wait until the dance is over."]
+  expect session == before
+}
+
+test "a partner's slip is listed, and isn't one of yours" {
+  var session = after_typing(["ocho pivot"])
+  while session.answer("hint").join(" ").cut_text("Advice: ") is (_, some(advice)) {
+    _ = session.answer(advice.trim_suffix("."))
+  }
+
+  expect session.answer("review") == [
+    "At the start: a draw.",
+    "turn 2: your partner's offer turned a draw into a win.",
+    "You made no slip.",
+  ]
 }

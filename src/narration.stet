@@ -79,7 +79,7 @@ pub fn scene(game: Game) -> List<Text> {
 }
 
 pub fn prompt(game: Game) -> Text {
-  if game.position.ending() is not none { return "Type again, why or quit." }
+  if game.position.ending() is not none { return "Type review, undo, again, why or quit." }
   if game.partners_offer() is some(offer) { return "Choose {offer}. (Or ask why.)" }
   "Offer two of: {game.position.legal_steps().map(step => step.name).join(", ")}."
 }

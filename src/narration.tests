@@ -226,5 +226,5 @@ test "every dance ends with its last position and the right verdict" {
   lines = scene(game)
   expect lines[..6] == view.plan(position) + [reason]
   expect lines.size == 7 and lines[6].ends_with(verdict)
-  expect prompt(game) == "Type again, why or quit."
+  expect prompt(game) == "Type review, undo, again, why or quit."
 }

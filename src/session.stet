@@ -7,6 +7,7 @@ import ./help
 import ./lesson { Aid }
 import ./narration
 import ./partner { Exchange, Skill }
+import ./review
 import ./why
 
 // The whole game is kept, so an undo brings back the partner's plan along with the position.
@@ -89,6 +90,7 @@ pub fn Session.answer(edit self, line: Str) -> List<Text> {
     :undo(turn) => @undo(turn else @past.size)
     :keyword(:why) => why.explain(@game)
     :keyword(:hint) => @hint() catch reason { [narration.refusal(reason)] }
+    :keyword(:review) => @review()
     :keyword(:look) => @scene()
     :keyword(:again) => @board_next_train()
     :keyword(:help) => help.rules.lines().map(rule => copy rule)
@@ -126,6 +128,11 @@ fn Session.undo(edit self, turn: Int) -> List<Text> {
   @past.truncate(turn - 1)
   @aids.push(:undo)
   ["You retrace your steps to turn {turn}.", ""] + @scene()
+}
+
+fn Session.review(self) -> List<Text> {
+  if @game.position.ending() is none { return ["A review has to wait until the dance is over."] }
+  lesson.findings(review.of_dance(@past.map(danced => danced.exchange), @game.position))
 }
 
 fn Session.dance(edit self, steps: [Step]) -> List<Text> {
