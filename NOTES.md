@@ -1,7 +1,10 @@
 # Notes
 
 ## Open questions about the spec
-None.
+- **Did the lessons ticket's case 2 mean `try g s g b`?** It says that `try g s g s` on train 1 leaves
+  you no room to sway. In the real dance, that side step lands a row short of the top windows, and
+  the bend does sway you. It's the back step that has no room, and both end in the same place, with
+  your forfeit on turn 5. By rule 10, `try` tells what really happens.
 
 ## Rules that must always hold
 1. I can offer a step exactly when it brings both of us onto clear floor, and so can my partner.

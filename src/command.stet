@@ -3,11 +3,27 @@ import ./couple { Step }
 
 pub type Keyword = why | hint | review | look | again | help | quit
 
-pub type Command = keyword(Keyword) | steps(List<Step>) | undo(turn: Int?) | bad_undo | unknown
+pub type Command =
+  | keyword(Keyword)
+  | steps(List<Step>)
+  | imagine(List<Step>)
+  | undo(turn: Int?)
+  | bad_try
+  | bad_undo
+  | unknown
 
 // A step goes by its name or its first letter.
 fn parse_step(word: Str) -> Step? {
   Step.all.first_where(step => word == step.name or word == step.name.first_bytes(1))
+}
+
+fn parse_steps(words: [Str]) -> List<Step>? {
+  var steps = List<Step>()
+  for word in words {
+    if word != "or" { steps.push(try parse_step(word)) }
+  }
+
+  steps
 }
 
 fn parse_undo(words: [Str]) -> Command {
@@ -24,15 +40,15 @@ pub fn parse(line: Str) -> Command {
   if Keyword.from_name(text.trim()) is some(keyword) { return :keyword(keyword) }
 
   words = text.words().list()
-  if words is ["undo", ..] { return parse_undo(words[1..]) }
-
-  var steps = List<Step>()
-  for word in words {
-    if word == "or" { continue }
-    steps.push(parse_step(word) else return :unknown)
+  match words {
+    ["undo", ..] => parse_undo(words[1..])
+    ["try", ..] => if parse_steps(words[1..]) is some(steps) and not steps.is_empty() {
+      :imagine(steps)
+    } else {
+      :bad_try
+    }
+    else => :steps(parse_steps(words) else return :unknown)
   }
-
-  :steps(steps)
 }
 
 expect parse(" Quit ") == :keyword(:quit)
@@ -40,6 +56,7 @@ expect parse("walk, or P") == :steps([:walk, :pivot])
 expect parse("w r s b p g o") == :steps(Step.all)
 expect parse("") == :steps([])
 expect parse("walk waltz") == :unknown
+expect parse("Try giro, S g") == :imagine([:giro, :side, :giro])
 expect parse("undo") == :undo(none)
 expect parse(" UNDO  12 ") == :undo(12)
 

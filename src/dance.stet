@@ -136,3 +136,10 @@ pub fn Dance.after(self, step: Step) -> Dance {
 
   Dance { crowd, couple, turn: @turn + 1, bends: @bends }
 }
+
+// Whether a bend moves the couple once this step is danced.
+pub fn Dance.sways_after(self, step: Step) -> Bool {
+  require @can_dance(step)
+
+  @after(step).couple != @couple.after(step, @leader())
+}

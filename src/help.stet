@@ -5,7 +5,8 @@ pub const welcome = """
   You (Y) want the dining car. Your partner (P) wants the observation deck.
   The leader offers two steps, the follower picks one, and the lead changes hands.
   A leader who can't offer two forfeits. Else whoever's ahead at the station wins.
-  Each small picture shows where a step would leave you. Type help for the rest.
+  Each small picture shows where a step would leave you.
+  Type try and some steps to look further, hint for advice, or help for the rest.
   """
 
 pub const rules = """
@@ -47,12 +48,15 @@ pub const rules = """
   The outlook is your result (win, draw or loss) if you both play perfectly to
   the very end, whatever your partner's skill. An offer that's been made stands.
   A slip is an offer or a choice that changes the outlook.
+  When you try steps, the lead alternates, and nudges and bends happen. On your
+  partner's lead, begin with a step on offer. Later ones need only be legal.
   The verdict says how many hints and undos helped you on that train.
 
   WHAT TO TYPE
     walk side  offer two steps; first letters will do, as in w s
     walk       choose one of your partner's two
     why        hear what your partner foresaw, step by step
+    try w s p  imagine these steps, one a turn, and see where they'd lead
     hint       see the outlook after each step that you may name, and get advice
     undo       take back the latest turn, even after the ending
     undo 3     return to your decision on turn 3, once it's been danced

@@ -1,6 +1,12 @@
 // Puts the lessons into words.
 import ./coach { Hint }
+import ./couple { Step }
+import ./dance { Dance }
+import ./daydream { Misstep }
+import ./game { Game }
+import ./narration
 import ./review { Review, Slip }
+import ./view
 
 // The commands that a verdict owns up to.
 pub type Aid = hint | undo
@@ -28,4 +34,61 @@ pub fn findings(found: Review) -> List<Text> {
   var lines = ["At the start: a {found.start}."] + found.slips.map(describe)
   if found.slips.all(slip => slip.blame is :partner) { lines.push("You made no slip.") }
   lines
+}
+
+fn imagined_turn(before: Dance, step: Step) -> List<Text> {
+  require before.can_dance(step)
+
+  leads = if before.leader() is :you { "you lead" } else { "your partner leads" }
+  var lines: List<Text> = [
+    "turn {before.turn}: {leads} the {step}. {view.standing(before.after(step))}",
+  ]
+  if before.nudge_by(step) is some(nudge) {
+    lines.push("  That nudges the {nudge.passenger} {view.toward(nudge.direction)}.")
+  }
+
+  if before.bend_after(before.turn) is some(windows) {
+    effect = if before.sways_after(step) { "you sway" } else { "you have no room to sway" }
+    lines.push("  In the bend, {effect} {view.toward(windows.direction)}.")
+  }
+
+  lines
+}
+
+fn imagined_scene(end: Dance) -> List<Text> {
+  ending = end.ending() else return narration.decision(end, end.legal_steps())
+  verdict = match ending {
+    :forfeit(:you) => "You would forfeit on turn {end.turn}, since {narration.shortage(end)}."
+    :forfeit(:partner) =>
+      "Your partner would forfeit on turn {end.turn}, since {narration.shortage(end)}."
+    :station(some(:you)) => "You would win at the station."
+    :station(some(:partner)) => "Your partner would win at the station."
+    :station(none) => "It would be a draw at the station."
+  }
+
+  view.plan(end) + [verdict]
+}
+
+// Each line is marked, so that no part of a long answer can be taken for the real dance.
+pub fn imagine(game: Game, steps: [Step]) -> List<Text> {
+  positions = daydream.positions(game, steps)
+  var lines = List<Text>()
+  for index, step in steps { lines.append(imagined_turn(positions[index], step)) }
+  lines.append([""] + imagined_scene(positions[steps.size]))
+
+  ["You close your eyes, and imagine:"]
+    + lines.map(line => if line.is_empty() { "~" } else { "~ {line}" })
+    + ["That was only imagined. You're still on turn {game.position.turn}."]
+}
+
+pub fn refusal(misstep: Misstep) -> Text {
+  reason = match misstep.obstacle {
+    :illegal => "it isn't legal there"
+    :not_offered => "it's legal, but wasn't offered"
+    :ended(:forfeit(:you)) => "you have forfeited by then"
+    :ended(:forfeit(:partner)) => "your partner has forfeited by then"
+    :ended(:station(_)) => "the train is at the station by then"
+  }
+
+  "You can't try the {misstep.step} on turn {misstep.turn}: {reason}."
 }

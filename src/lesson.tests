@@ -1,6 +1,9 @@
 // These tests take lessons as a player would, by typing and reading.
+import ./help
 import ./partner { Skill }
+import ./rehearsal { rehearse }
 import ./session { Session }
+import ./sketch { sketched }
 
 // Train 1 with a regular, once these lines have been typed.
 fn after_typing(lines: [Str]) -> Session {
@@ -174,4 +177,145 @@ test "a partner's slip is listed, and isn't one of yours" {
     "turn 2: your partner's offer turned a draw into a win.",
     "You made no slip.",
   ]
+}
+
+test "try tells each imagined turn, and pictures every step that's legal after them" {
+  var session = Session(1, :regular)
+  expect session.answer(each("try giro side giro", "try g s g")).join("\n") == """
+    You close your eyes, and imagine:
+    ~ turn 1: you lead the giro. You're 1 pace behind.
+    ~ turn 2: your partner leads the side. You're 1 pace behind.
+    ~ turn 3: you lead the giro. You're level.
+    ~   That nudges the cook toward the dining car.
+    ~
+    ~ Turn 4 of 16. You're level.
+    ~        +============================v============================+
+    ~        | .  c  t  .  .  .  .  #  .  .  .  c  n  m  .  m  #  t  # |
+    ~ DECK < | .  .  c  .  n  .  .  .  . [P] .  n  .  .  .  .  .  m  . | > DINING
+    ~        | .  .  m  .  .  #  .  t  . [Y] .  c  .  .  .  t  .  .  n |
+    ~        +============================^============================+
+    ~ Bends: THIS TURN top, turn 9 bottom, turn 13 top.
+    ~ Your partner leads. Your left foot is free, toward the deck.
+    ~
+    ~ side -2         back -2         pivot -1        giro -1         ocho +1
+    ~ . # P . . c n   . # P . . c n   . # Y P . c n   . # . . . c n   . # . . . c n
+    ~ . t Y . . n .   . t Y . . n .   . t . . . n .   t . P Y . n .   . t . Y P n c
+    ~ . . . . . c .   . . . . . c .   . . . . . c .   . . . . . c .   . . . . . . .
+    ~ YOU FORFEIT     YOU FORFEIT     frees left      frees right     frees right
+    ~                                                 nudges tourist  nudges cook
+    That was only imagined. You're still on turn 1.
+    """
+  expect session == Session(1, :regular)
+}
+
+test "try tells of a bend and an ending" {
+  // The back step lands by the top windows. The side step lands a row lower, and is swayed there.
+  (last, effect) = each(("s", "you sway"), ("b", "you have no room to sway"))
+  var session = Session(1, :regular)
+  lines = session.answer("try g s g {last}")
+  expect lines[6] == "~   In the bend, {effect} toward the top windows."
+  expect lines[8..13] == lost_dance().opening()[2..7].map(line => "~ {line}")
+  expect lines[13] == "~ You would forfeit on turn 5, since the ocho is the only legal step."
+  expect session.answer("look") == Session(1, :regular).opening()[2..]
+}
+
+test "try says which step can't be danced, on which turn, and why" {
+  (moves, line, reason) = each(
+    ("", "try giro walk", "walk on turn 2: it isn't legal there"),
+    ("", "try run giro", "run on turn 1: it isn't legal there"),
+    ("", "try ocho ocho", "ocho on turn 2: your partner has forfeited by then"),
+    ("giro back", "try pivot", "pivot on turn 2: it's legal, but wasn't offered"),
+    ("giro back", "try walk", "walk on turn 2: it isn't legal there"),
+    ("g b; s; g o; s", "try side", "side on turn 5: you have forfeited by then"),
+  )
+
+  var session = after_typing(moves.split(';').list())
+  before = session
+  expect session.answer(line) == ["You can't try the {reason}."]
+  expect session == before
+}
+
+test "try is refused without steps, or with anything else" {
+  var session = Session(1, :regular)
+  expect session.answer(each("try", "try , or", "try giro waltz", "try 2", "try hint"))
+    == ["After try, name one or more steps and nothing else, as in try walk side."]
+  expect session == Session(1, :regular)
+}
+
+// The steps that lead through these games.
+fn steps_between(games: [Game]) -> List<Step> {
+  List.filled_by(games.size - 1, index => {
+    position = games[index].position
+    position.legal_steps().first_where(step => position.after(step) == games[index + 1].position)
+      else panic("a step was danced")
+  })
+}
+
+// The lines that should tell of a turn that was really danced.
+fn expected_turn(before: Dance, step: Step, after: Dance) -> List<Text> {
+  leads = if before.turn % 2 == 1 { "you lead" } else { "your partner leads" }
+  var lines: List<Text> = ["turn {before.turn}: {leads} the {step}. {view.standing(after)}"]
+  if before.nudge_by(step) is some(nudge) {
+    lines.push("  That nudges the {nudge.passenger} {view.toward(nudge.direction)}.")
+  }
+
+  if before.bends[before.turn - 1] is some(windows) {
+    row = before.couple.after(step, before.leader()).square(:you).row
+    lines.push(match after.couple.square(:you).row - row {
+      -1 => "  In the bend, you sway toward the top windows."
+      1 => "  In the bend, you sway toward the bottom windows."
+      else => "  In the bend, you have no room to sway toward the {windows} windows."
+    })
+  }
+
+  lines
+}
+
+fn expected_scene(end: Dance) -> List<Text> {
+  if end.turn == 17 {
+    result =
+      ["Your partner would win", "It would be a draw", "You would win"][end.ground(:you).sign() + 1]
+    return view.plan(end) + ["{result} at the station."]
+  }
+
+  if end.legal_steps().size >= 2 { return narration.decision(end, end.legal_steps()) }
+  who = if end.turn % 2 == 1 { "You" } else { "Your partner" }
+  view.plan(end) + ["{who} would forfeit on turn {end.turn}, since {narration.shortage(end)}."]
+}
+
+test "from any turn of a dance to any later one, try shows what really happened" {
+  games = rehearse(u32(each(0..40)), :novice)
+  steps = steps_between(games)
+  for from in 0..steps.size {
+    var turns = List<Text>()
+    for last in from..steps.size {
+      end = games[last + 1].position
+      turns.append(expected_turn(games[last].position, steps[last], end))
+      lines = imagine(games[from], steps[from..last + 1])
+      expect lines[1..lines.size - 1]
+        == (turns + [""] + expected_scene(end)).map(line => copy "~ {line}".trim_end())
+      expect lines.all(line => line.size <= 80)
+    }
+
+    expect imagine(games[from], steps[from..] + [Step.side]) fails Misstep {
+      obstacle: :ended(_),
+      ..,
+    }
+  }
+}
+
+test "try stops at the station" {
+  game = Game(sketched("..... .YP.. .....", turn: 15), :novice)
+  answer = imagine(game, [:walk, :walk, :pivot]) catch misstep { [refusal(misstep)] }
+  expect answer == ["You can't try the pivot on turn 17: the train is at the station by then."]
+}
+
+test "help explains the lessons, and the welcome and the closing prompt name them" {
+  var session = lost_dance()
+  for name in ["try", "hint", "undo", "review"] {
+    expect session.answer("help").any(line => line.starts_with("  {name} "))
+  }
+
+  expect help.welcome.words().has("try") and help.welcome.words().has("hint")
+  expect session.prompt() == "Type review, undo, again, why or quit."
 }

@@ -1,5 +1,6 @@
 // Tells what has happened, and what the player can do next.
 import ./corridor { Passenger }
+import ./couple { Step }
 import ./dance { Dance, Ending }
 import ./game { Game, Refusal }
 import ./partner { Exchange }
@@ -56,7 +57,7 @@ fn ending(position: Dance, how: Ending) -> List<Text> {
   }
 }
 
-fn shortage(position: Dance) -> Text {
+pub fn shortage(position: Dance) -> Text {
   match position.legal_steps().first() {
     some(step) => "the {step} is the only legal step"
     none => "no step is legal"
@@ -68,13 +69,19 @@ pub fn scene(game: Game) -> List<Text> {
   position = game.position
   if position.ending() is some(how) { return view.plan(position) + ending(position, how) }
 
-  couple = position.couple
-  foot = "Your {couple.free_foot(:you)} foot is free, {view.toward(couple.free_side())}."
-  (lead, steps) = match game.partners_offer() {
-    some(offer) => ("Your partner leads.", copy [offer.first, offer.second][..])
-    none => ("You lead.", position.legal_steps())
+  match game.partners_offer() {
+    some(offer) => decision(position, [offer.first, offer.second])
+    none => decision(position, position.legal_steps())
   }
+}
 
+// A position in mid-dance, with a picture of each of these steps.
+pub fn decision(position: Dance, steps: [Step]) -> List<Text> {
+  require steps.all(step => position.can_dance(step))
+
+  couple = position.couple
+  lead = if position.leader() is :you { "You lead." } else { "Your partner leads." }
+  foot = "Your {couple.free_foot(:you)} foot is free, {view.toward(couple.free_side())}."
   view.overview(position) + ["{lead} {foot}"] + view.cards(position, steps)
 }
 

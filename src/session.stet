@@ -87,6 +87,7 @@ pub fn Session.answer(edit self, line: Str) -> List<Text> {
 
   match command.parse(line) {
     :steps(steps) => @dance(steps) catch reason { [narration.refusal(reason)] }
+    :imagine(steps) => lesson.imagine(@game, steps) catch misstep { [lesson.refusal(misstep)] }
     :undo(turn) => @undo(turn else @past.size)
     :keyword(:why) => why.explain(@game)
     :keyword(:hint) => @hint() catch reason { [narration.refusal(reason)] }
@@ -98,6 +99,7 @@ pub fn Session.answer(edit self, line: Str) -> List<Text> {
       @has_quit = true
       ["Thank you for the dance."]
     }
+    :bad_try => ["After try, name one or more steps and nothing else, as in try walk side."]
     :bad_undo => ["Type undo by itself, or with the number of a turn that's been danced."]
     :unknown => ["That's not a step or a command. Type help to see them all."]
   }

@@ -20,7 +20,7 @@ fn describe(exchange: Exchange) -> List<Text> {
   }
 
   if before.bend_after(before.turn) is some(windows) {
-    is_carried = exchange.after().couple != before.couple.after(exchange.taken, before.leader())
+    is_carried = before.sways_after(exchange.taken)
     effect = if is_carried { "the bend sways us" } else { "we have no room to sway" }
     lines.push("{indent}and {effect} {view.toward(windows.direction)}")
   }
