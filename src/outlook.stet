@@ -14,35 +14,88 @@ pub table of_ending(ending: Ending) -> Outlook {
   :forfeit(:you) or :station(some(:partner)) => :loss
 }
 
+// Whether the player can be sure of `goal` or better, however the partner plays. On the player's
+// lead, that takes two steps that both assure it. On the partner's, there mustn't be two that
+// don't.
+pub spec fn is_assured(position: Dance, goal: Outlook) -> Bool {
+  decreases (dance.turns + 1 - position.turn, 2)
+
+  match position.ending() {
+    some(:forfeit(loser)) => loser is :partner or goal is :loss
+    some(:station(some(winner))) => winner is :you or goal is :loss
+    some(:station(none)) => goal is not :win
+    none if position.leader() is :you => suiting(position, Step.all, goal) >= 2
+    none => suiting(position, Step.all, goal) < 2
+  }
+}
+
+// A legal step suits the player as leader if it assures `goal`, and the partner if it doesn't.
+pub spec fn suits_leader(position: Dance, step: Step, goal: Outlook) -> Bool {
+  decreases (dance.turns + 1 - position.turn, 0)
+
+  position.can_dance(step) and is_assured(position.after(step), goal) == (position.leader() is :you)
+}
+
+pub spec fn suiting(position: Dance, steps: [Step], goal: Outlook) -> Int {
+  decreases (dance.turns + 1 - position.turn, 1)
+
+  steps.count(step => suits_leader(position, step, goal))
+}
+
+// The outlook: the best result that the player can be sure of.
+pub spec fn perfect(position: Dance) -> Outlook {
+  if is_assured(position, :win) {
+    :win
+  } else if is_assured(position, :draw) {
+    :draw
+  } else {
+    :loss
+  }
+}
+
+// The outlook once an offer stands. The follower takes the step that's better for them.
+pub spec fn perfect_after_offer(position: Dance, offer: Offer) -> Outlook {
+  (first, second) = (perfect(position.after(offer.first)), perfect(position.after(offer.second)))
+  wanted: Outlook = if position.leader() is :you { :loss } else { :win }
+  if first == wanted or second == wanted { wanted } else if first == second { first } else { :draw }
+}
+
 // Many sequences of steps lead to the same position, so this remembers what it has settled. The
 // partner's search doesn't, and can take over ten seconds to reach the station from turn 1.
 pub type Solver { settled: Map<(Dance, Outlook), Bool> }
+  claim every question, answer in @settled { answer == is_assured(question.0, question.1) }
 
 pub fn Solver.new() -> Solver { Solver { settled: Map() } }
 
-// Whether the player can be sure of `goal` or better. The player wants that and the partner
-// doesn't, and a leader has their way if two steps suit them.
+// This stops as soon as two steps suit the leader, or too few are left for that.
 fn Solver.assures(edit self, position: Dance, goal: Outlook) -> Bool {
   decreases dance.turns + 1 - position.turn
+  claim result == is_assured(position, goal)
 
   if position.ending() is some(ending) { return of_ending(ending).worth >= goal.worth }
-  if @settled.get((position, goal)) is some(is_assured) { return is_assured }
+  if @settled.get((position, goal)) is some(answer) { return answer }
 
   is_wanted = position.leader() is :you
   steps = position.legal_steps()
   var suitable = 0
+  proof only_legal_steps_suit(position, Step.all, goal)
   for tried, step in steps {
+    invariant suitable == suiting(position, steps[..tried], goal) and suitable <= 2
+
+    proof untried_steps(position, steps, tried, goal)
     if suitable == 2 or suitable + steps.size - tried < 2 { break }
     if @assures(position.after(step), goal) == is_wanted { suitable += 1 }
   }
 
-  is_assured = (suitable == 2) == is_wanted
-  @settled[(position, goal)] = is_assured
-  is_assured
+  answer = (suitable == 2) == is_wanted
+  @settled[(position, goal)] = answer
+  answer
 }
 
 // The outlook before the leader has made an offer.
 pub fn Solver.outlook(edit self, position: Dance) -> Outlook {
+  claim result == perfect(position)
+
   if @assures(position, :win) { return :win }
   if @assures(position, :draw) { :draw } else { :loss }
 }
@@ -50,9 +103,22 @@ pub fn Solver.outlook(edit self, position: Dance) -> Outlook {
 // The outlook once this offer stands.
 pub fn Solver.outlook_of_offer(edit self, position: Dance, offer: Offer) -> Outlook {
   require position.allows(offer)
+  claim result == perfect_after_offer(position, offer)
 
   first = @outlook(position.after(offer.first))
   second = @outlook(position.after(offer.second))
   (worse, better) = if first.worth < second.worth { (first, second) } else { (second, first) }
   if position.leader() is :you { worse } else { better }
+}
+
+proof fn untried_steps(position: Dance, steps: [Step], tried: Int, goal: Outlook) {
+  require 0 <= tried <= steps.size
+
+  spec so_far = suiting(position, steps[..tried], goal)
+  claim so_far <= suiting(position, steps, goal) <= so_far + steps.size - tried
+}
+
+proof fn only_legal_steps_suit(position: Dance, steps: [Step], goal: Outlook) {
+  claim suiting(position, steps.filter(step => position.is_legal(step)), goal)
+    == suiting(position, steps, goal)
 }
