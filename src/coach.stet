@@ -23,8 +23,58 @@ pub Advice is Shown {
 
 pub data Hint { prospects: List<Prospect>, outlook: Outlook, advice: Advice }
 
+// How a step ranks for the player: by its outlook, then by its score five turns ahead, and then by
+// the usual order.
+spec fn described_rank(position: Dance, step: Step) -> (Int, Int, Int) {
+  score = search.score_step(position, step, 5)
+  (
+    outlook.perfect(position.after(step)).worth,
+    if position.turn % 2 == 1 { score } else { -score },
+    -Int(step),
+  )
+}
+
+// Both steps are legal, and rank above every other step that is.
+pub spec fn is_best_offer(position: Dance, offer: Offer) -> Bool {
+  position.allows(offer) and every step in Step.all {
+    if position.is_legal(step) and not offer.has(step) {
+      described_rank(position, step) < described_rank(position, offer.first)
+        and described_rank(position, step) < described_rank(position, offer.second)
+    }
+  }
+}
+
+pub spec fn is_best_choice(position: Dance, offer: Offer, step: Step) -> Bool {
+  offer.has(step)
+    and described_rank(position, offer.other_than(step)) < described_rank(position, step)
+}
+
+// The hint lists just these steps, each with the outlook after it.
+spec fn lists(hint: Hint, position: Dance, steps: [Step]) -> Bool {
+  hint.prospects.size == steps.size and every i in 0..steps.size {
+    hint.prospects[i].step == steps[i]
+      and hint.prospects[i].outlook == outlook.perfect(position.after(steps[i]))
+  }
+}
+
+// All that a hint has to say, given the partner's offer, or none on the player's lead.
+pub spec fn is_right(hint: Hint, position: Dance, offered: Offer?) -> Bool {
+  match (offered, hint.advice) {
+    (none, :offer(offer)) => is_best_offer(position, offer)
+      and Int(offer.first) < Int(offer.second)
+      and hint.outlook == outlook.perfect(position)
+      and lists(hint, position, position.legal_steps())
+    (some(offer), :choice(step)) => is_best_choice(position, offer, step)
+      and hint.outlook == outlook.perfect_after_offer(position, offer)
+      and lists(hint, position, [offer.in_usual_order().first, offer.in_usual_order().second])
+    else => false
+  }
+}
+
 fn prospect(edit solver: Solver, position: Dance, step: Step) -> Prospect {
   require position.can_dance(step)
+  claim result.step == step and result.outlook == outlook.perfect(position.after(step))
+  claim result.rank() == described_rank(position, step)
 
   for_leader = search.score_step(position, step, Skill.regular.depth)
   score = if position.leader() is :you { for_leader } else { -for_leader }
@@ -34,25 +84,68 @@ fn prospect(edit solver: Solver, position: Dance, step: Step) -> Prospect {
 // The higher that a step ranks, the better it is for the player.
 fn Prospect.rank(self) -> (Int, Int, Int) { (@outlook.worth, @score, -Int(@step)) }
 
-pub fn hint_for_offer(edit solver: Solver, position: Dance) -> Hint {
-  require position.leader() is :you, position.ending() is none
-
-  var prospects = List<Prospect>()
-  for step in position.legal_steps() { prospects.push(prospect(edit solver, position, step)) }
+// The two that rank highest, with the better one first.
+fn two_best(prospects: [Prospect]) -> (Prospect, Prospect) {
+  require prospects.size >= 2, prospects[0].step != prospects[1].step
+  claim prospects.has(result.0) and prospects.has(result.1) and result.0.step != result.1.step
+  claim result.1.rank() < result.0.rank()
+  claim every entry in prospects {
+    if entry.step != result.0.step and entry.step != result.1.step {
+      entry.rank() < result.1.rank()
+    }
+  }
 
   best = prospects.max_by(entry => entry.rank()) else panic("there's a legal step")
   others = prospects.filter(entry => entry.step != best.step)
   lesser = others.max_by(entry => entry.rank()) else panic("there's a second legal step")
-  advice = Advice.offer(Offer { first: best.step, second: lesser.step }.in_usual_order())
-  Hint { prospects, outlook: lesser.outlook, advice }
+  (best, lesser)
+}
+
+pub fn hint_for_offer(edit solver: Solver, position: Dance) -> Hint {
+  require position.leader() is :you, position.ending() is none
+  claim is_right(result, position, none)
+
+  steps = position.legal_steps()
+  var prospects = List<Prospect>()
+  for index, step in steps {
+    invariant prospects.size == index
+    invariant every i in 0..index {
+      prospects[i].step == steps[i]
+        and prospects[i].outlook == outlook.perfect(position.after(steps[i]))
+        and prospects[i].rank() == described_rank(position, steps[i])
+    }
+
+    prospects.push(prospect(edit solver, position, step))
+  }
+
+  (best, lesser) = two_best(prospects)
+  offer = Offer { first: best.step, second: lesser.step }.in_usual_order()
+  prove position.is_legal(best.step) and best.rank() == described_rank(position, best.step)
+  prove position.is_legal(lesser.step) and lesser.rank() == described_rank(position, lesser.step)
+  prove every i in 0..steps.size {
+    if not offer.has(steps[i]) { described_rank(position, steps[i]) < lesser.rank() }
+  }
+
+  prove is_best_offer(position, offer)
+  proof best_offer_keeps_outlook(position, offer)
+  prove lesser.outlook == outlook.perfect(position)
+  Hint { prospects, outlook: lesser.outlook, advice: :offer(offer) }
 }
 
 pub fn hint_for_choice(edit solver: Solver, position: Dance, offer: Offer) -> Hint {
   require position.leader() is :partner, position.allows(offer)
+  claim is_right(result, position, offer)
 
   listed = offer.in_usual_order()
   first = prospect(edit solver, position, listed.first)
   second = prospect(edit solver, position, listed.second)
   best = if first.rank() > second.rank() { first } else { second }
   Hint { prospects: [first, second], outlook: best.outlook, advice: :choice(best.step) }
+}
+
+proof fn best_offer_keeps_outlook(position: Dance, offer: Offer) {
+  require position.leader() is :you, is_best_offer(position, offer)
+  claim outlook.perfect_after_offer(position, offer) == outlook.perfect(position)
+
+  outlook.two_best_keep_outlook(position, offer)
 }

@@ -51,6 +51,8 @@ pub fn Offer.other_than(self, step: Step) -> Step {
 }
 
 pub fn Offer.in_usual_order(self) -> Offer {
+  claim result.has(@first) and result.has(@second) and Int(result.first) < Int(result.second)
+
   if Int(@first) < Int(@second) { self } else { Offer { first: @second, second: @first } }
 }
 

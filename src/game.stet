@@ -63,6 +63,9 @@ pub fn Game.partners_offer(self) -> Offer? {
 }
 
 pub fn Game.hint(self) -> Hint {
+  claim succeeds == (@position.ending() is none)
+  claim if succeeds { coach.is_right(result, @position, @partners_offer()) }
+
   if @position.ending() is not none { fail Refusal.dance_is_over }
   var solver = Solver()
   match @partners_offer() {

@@ -122,3 +122,79 @@ proof fn only_legal_steps_suit(position: Dance, steps: [Step], goal: Outlook) {
   claim suiting(position, steps.filter(step => position.is_legal(step)), goal)
     == suiting(position, steps, goal)
 }
+
+// Whoever can be sure of a win can be sure of a draw or better.
+proof fn a_win_covers_a_draw(position: Dance) {
+  decreases dance.turns + 1 - position.turn
+  claim if is_assured(position, :win) { is_assured(position, :draw) }
+
+  spec harder: Outlook = if position.leader() is :you { :win } else { :draw }
+  spec easier: Outlook = if position.leader() is :you { :draw } else { :win }
+  prove every step in Step.all {
+    if suits_leader(position, step, harder) { suits_leader(position, step, easier) }
+  } by {
+    a_win_covers_a_draw(position.after(step))
+  }
+
+  more_steps_suit(position, Step.all, harder, easier)
+}
+
+proof fn more_steps_suit(position: Dance, steps: [Step], harder: Outlook, easier: Outlook) {
+  require every step in steps {
+    if suits_leader(position, step, harder) { suits_leader(position, step, easier) }
+  }
+
+  claim suiting(position, steps, harder) <= suiting(position, steps, easier)
+}
+
+proof fn assured_up_to_outlook(position: Dance, goal: Outlook) {
+  require goal is not :loss
+  claim is_assured(position, goal) == (perfect(position).worth >= goal.worth)
+
+  a_win_covers_a_draw(position)
+}
+
+proof fn takes_two_steps(position: Dance, offer: Offer, goal: Outlook) {
+  require position.allows(offer)
+
+  spec both_suit =
+    suits_leader(position, offer.first, goal) and suits_leader(position, offer.second, goal)
+
+  require every step in Step.all {
+    if not offer.has(step) and suits_leader(position, step, goal) { both_suit }
+  }
+
+  claim is_assured(position, goal) == (both_suit == (position.leader() is :you))
+
+  prove position.ending() is none
+  prove (suiting(position, Step.all, goal) >= 2) == both_suit
+}
+
+// The player keeps the outlook by an offer that leaves out no better step.
+pub proof fn two_best_keep_outlook(position: Dance, offer: Offer) {
+  require position.leader() is :you, position.allows(offer)
+  require every step in Step.all {
+    if position.is_legal(step) and not offer.has(step) {
+      perfect(position.after(step)).worth <= perfect_after_offer(position, offer).worth
+    }
+  }
+
+  claim perfect_after_offer(position, offer) == perfect(position)
+
+  spec offered = perfect_after_offer(position, offer)
+  prove every goal: Outlook {
+    if goal is not :loss { is_assured(position, goal) == (offered.worth >= goal.worth) }
+  } by {
+    prove every step: Step {
+      if position.is_legal(step) {
+        suits_leader(position, step, goal) == (perfect(position.after(step)).worth >= goal.worth)
+      }
+    } by {
+      assured_up_to_outlook(position.after(step), goal)
+    }
+
+    prove (suits_leader(position, offer.first, goal) and suits_leader(position, offer.second, goal))
+      == (offered.worth >= goal.worth)
+    takes_two_steps(position, offer, goal)
+  }
+}
