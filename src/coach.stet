@@ -2,7 +2,7 @@
 import ./couple { Offer, Step }
 import ./dance { Dance }
 import ./outlook { Outlook, Solver }
-import ./partner { Skill }
+import ./partner { Exchange, Line, Skill }
 import ./search
 
 // What the player can expect if this step happens. The score is a regular's, from the player's
@@ -148,4 +148,48 @@ proof fn best_offer_keeps_outlook(position: Dance, offer: Offer) {
   claim outlook.perfect_after_offer(position, offer) == outlook.perfect(position)
 
   outlook.two_best_keep_outlook(position, offer)
+}
+
+// The player's part in this turn is what a hint advises. The partner's part can be anything legal.
+pub spec fn follows_hint(exchange: Exchange) -> Bool {
+  match exchange.before.leader() {
+    :you => is_best_offer(exchange.before, exchange.offer)
+    :partner => is_best_choice(exchange.before, exchange.offer, exchange.taken)
+  }
+}
+
+// The outlook that a hint gives on this turn.
+pub spec fn hinted_outlook(exchange: Exchange) -> Outlook {
+  match exchange.before.leader() {
+    :you => outlook.perfect(exchange.before)
+    :partner => outlook.perfect_after_offer(exchange.before, exchange.offer)
+  }
+}
+
+// Following every hint from some turn on never ends worse than the outlook given on that turn.
+pub proof fn hints_keep_their_promise(line: Line, from: Int) {
+  require partner.is_unbroken(line), 0 <= from < line.exchanges.size
+  require every i in from..line.exchanges.size { follows_hint(line.exchanges[i]) }
+  decreases line.exchanges.size - from
+  claim if line.end.ending() is some(ending) {
+    outlook.of_ending(ending).worth >= hinted_outlook(line.exchanges[from]).worth
+  }
+
+  one_hint_keeps_its_promise(line.exchanges[from])
+  if from + 1 < line.exchanges.size {
+    one_hint_keeps_its_promise(line.exchanges[from + 1])
+    hints_keep_their_promise(line, from + 1)
+  }
+}
+
+proof fn one_hint_keeps_its_promise(exchange: Exchange) {
+  require follows_hint(exchange)
+  claim hinted_outlook(exchange).worth >= outlook.perfect(exchange.before).worth
+  claim outlook.perfect(exchange.after()).worth >= hinted_outlook(exchange).worth
+
+  if exchange.before.leader() is :you {
+    best_offer_keeps_outlook(exchange.before, exchange.offer)
+  } else {
+    outlook.no_offer_beats_outlook(exchange.before, exchange.offer)
+  }
 }

@@ -198,3 +198,18 @@ pub proof fn two_best_keep_outlook(position: Dance, offer: Offer) {
     takes_two_steps(position, offer, goal)
   }
 }
+
+// No offer of the partner's leaves the player worse off than the outlook.
+pub proof fn no_offer_beats_outlook(position: Dance, offer: Offer) {
+  require position.leader() is :partner, position.allows(offer)
+  claim perfect_after_offer(position, offer).worth >= perfect(position).worth
+
+  prove every goal: Outlook {
+    if not is_assured(position.after(offer.first), goal)
+        and not is_assured(position.after(offer.second), goal) {
+      not is_assured(position, goal)
+    }
+  } by {
+    takes_two_steps(position, offer, goal)
+  }
+}
