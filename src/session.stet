@@ -20,9 +20,18 @@ pub type Session {
   aids: List<Aid> = [],     // An undo adds to these, and takes none back.
   pub readonly has_quit: Bool = false,
 }
+  // The past runs from turn 1 to the present, and each turn starts where the last one ended.
+  claim @game.position.turn == @past.size + 1
+  claim every i, danced in @past {
+    danced.before.position.turn == i + 1
+      and danced.exchange.before == danced.before.position
+      and danced.exchange.after()
+        == (if i + 1 < @past.size { @past[i + 1].before.position } else { @game.position })
+  }
 
 pub fn Session.new(train: u32, skill: Skill) -> Session {
   claim result.train == train and result.game == Game(deal.train(train), skill)
+  claim result.past.is_empty() and result.aids.is_empty()
 
   Session { train, game: Game(deal.train(train), skill) }
 }
@@ -72,6 +81,19 @@ spec fn is_answered(after: Game, before: Game, steps: [Step]) -> Bool {
     and any step in steps { after.position == before.position.after(step) }
 }
 
+// A move is added to the past, with the game before it and the offer that was made.
+spec fn is_recorded(after: Session, before: Session, steps: [Step]) -> Bool {
+  if not is_move(before.game, steps) { return after.past == before.past }
+  danced = after.past.last() else return false
+  offer = danced.exchange.offer
+  after.past[..after.past.size - 1] == before.past
+    and danced.before == before.game
+    and match steps {
+      [step] => offer == before.game.partners_offer() and danced.exchange.taken == step
+      else => steps == [offer.first, offer.second]
+    }
+}
+
 pub fn Session.answer(edit self, line: Str) -> List<Text> {
   spec before = old @game
   claim match command.parse(line) {
@@ -83,6 +105,21 @@ pub fn Session.answer(edit self, line: Str) -> List<Text> {
     else => @game == before
   }
 
+  // Nothing else is kept, so only the count of help can tell that a turn was undone.
+  claim match command.parse(line) {
+    :steps(steps) => is_recorded(self, old self, steps) and @aids == old @aids
+    :undo(turn) if 1 <= (turn else before.position.turn - 1) < before.position.turn =>
+      @game.position.turn == (turn else before.position.turn - 1)
+        and @past == (old @past)[..@game.position.turn - 1]
+        and @aids == old @aids + [Aid.undo]
+    :keyword(:hint) if before.position.ending() is none =>
+      @past == old @past and @aids == old @aids + [Aid.hint]
+    :keyword(:again) if before.position.ending() is not none =>
+      @past.is_empty() and @aids.is_empty()
+    else => @past == old @past and @aids == old @aids
+  }
+
+  claim @train == old @train or command.parse(line) == :keyword(:again)
   claim if @has_quit { old @has_quit or command.parse(line) == :keyword(:quit) }
 
   match command.parse(line) {
@@ -139,6 +176,7 @@ fn Session.review(self) -> List<Text> {
 
 fn Session.dance(edit self, steps: [Step]) -> List<Text> {
   claim is_answered(@game, old @game, steps)
+  claim is_recorded(self, old self, steps) and @aids == old @aids and @train == old @train
 
   before = @game
   exchange = match steps {
