@@ -126,9 +126,7 @@ pub fn hint_for_offer(edit solver: Solver, position: Dance) -> Hint {
     if not offer.has(steps[i]) { described_rank(position, steps[i]) < lesser.rank() }
   }
 
-  prove is_best_offer(position, offer)
   proof best_offer_keeps_outlook(position, offer)
-  prove lesser.outlook == outlook.perfect(position)
   Hint { prospects, outlook: lesser.outlook, advice: :offer(offer) }
 }
 

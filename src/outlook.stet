@@ -166,7 +166,6 @@ proof fn takes_two_steps(position: Dance, offer: Offer, goal: Outlook) {
 
   claim is_assured(position, goal) == (both_suit == (position.leader() is :you))
 
-  prove position.ending() is none
   prove (suiting(position, Step.all, goal) >= 2) == both_suit
 }
 

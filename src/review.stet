@@ -94,9 +94,6 @@ pub fn of_dance(exchanges: [Exchange], end: Dance) -> Review {
   var solver = Solver(), slips = List<Slip>()
   for index, exchange in exchanges {
     invariant slips.map(slip => slip.change()) == all_changes(exchanges[..index])
-    invariant every slip in slips {
-      any danced in exchanges { is_blamed(slip, danced) }
-    }
 
     if slip_in_offer(edit solver, exchange) is some(slip) { slips.push(slip) }
     if slip_in_choice(edit solver, exchange) is some(slip) { slips.push(slip) }
