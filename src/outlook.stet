@@ -84,6 +84,8 @@ fn Solver.assures(edit self, position: Dance, goal: Outlook) -> Bool {
 
     proof untried_steps(position, steps, tried, goal)
     if suitable == 2 or suitable + steps.size - tried < 2 { break }
+    prove suits_leader(position, step, goal)
+      == (is_assured(position.after(step), goal) == is_wanted)
     if @assures(position.after(step), goal) == is_wanted { suitable += 1 }
   }
 
@@ -116,6 +118,10 @@ proof fn untried_steps(position: Dance, steps: [Step], tried: Int, goal: Outlook
 
   spec so_far = suiting(position, steps[..tried], goal)
   claim so_far <= suiting(position, steps, goal) <= so_far + steps.size - tried
+  claim if tried < steps.size {
+    suiting(position, steps[..tried + 1], goal)
+      == so_far + Int(suits_leader(position, steps[tried], goal))
+  }
 }
 
 proof fn only_legal_steps_suit(position: Dance, steps: [Step], goal: Outlook) {
