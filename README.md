@@ -36,6 +36,27 @@ Train 1 begins like this, with a small picture of where each legal step would le
 Type two steps to offer them, as in `side back` or `s b`, and one to choose it. `why` prints the
 sequence that your partner foresaw. `help` has the steps, the passengers and the other commands.
 
+## Lessons
+The *outlook* is your result (win, draw or loss) if both dancers play perfectly to the very end,
+whatever your partner's skill. An offer that's already made stands.
+
+- `try giro side giro`, or `try g s g`, imagines those steps, one a turn, with their nudges and
+  bends. It then shows the corridor with every legal step's picture, or the ending. Each imagined
+  line begins with `~`. On your partner's lead, the first step has to be one that it offered.
+- `hint` gives the outlook after each step that you may name, and advises the best two on your lead,
+  or else the best one. Steps with the same outlook are ranked by a regular's five-turn search, and
+  then by the usual order.
+- `undo` takes back the latest turn, even after the ending, and `undo 3` returns to your decision on
+  turn 3. Your partner's offer and `why` go back too. You can't return to the previous train.
+- `review`, once the dance is over, lists each offer and choice that changed the outlook:
+
+      At the start: a draw.
+      turn 1: your offer turned a draw into a loss. Better: giro ocho.
+      turn 1: your partner's choice turned a loss into a draw.
+      turn 2: your choice turned a draw into a loss. Better: giro.
+
+If you used hints or undos on a train, its verdict adds a line like `Helped by 2 hints and 1 undo.`
+
 ## What's proved
 **The dance**
 - Each step moves the two dancers and frees a foot as `help` describes, and it's legal exactly when
@@ -49,8 +70,9 @@ sequence that your partner foresaw. `help` has the steps, the passengers and the
 - A pivot, giro or ocho nudges just the passenger that `help` describes, in the way that it
   describes. Then a bend sways just those who have room, and gives nobody any ground. Nothing else
   moves the crowd. The number of each kind of passenger never changes, and luggage never moves.
-- A line that isn't read as a legal move changes nothing in the game, except for `again` once the
-  dance is over.
+- A line that isn't read as a legal move changes nothing in the game, except for an `undo`, or
+  `again` once the dance is over. So `try`, `hint` and `review` leave the position, your partner's
+  offer and its plan for `why` as they were.
 
 **Your partner**
 - It values a position by the ground gained, and puts any win above that and any loss below it.
@@ -63,6 +85,19 @@ sequence that your partner foresaw. `help` has the steps, the passengers and the
 - Both sequences last 2, 5 or 10 turns, unless the dance ends first. Each turn in them is legal and
   starts where the last one ended, and each but the first is best play by both of you, as far as
   the sequence looks.
+
+**The lessons**
+- A hint is given exactly when the dance isn't over. It lists just the steps that you may name, its
+  outlooks are the best results that you can be sure of, and its advice ranks highest.
+- If you follow every hint from some turn on, you never finish worse than the outlook given on that
+  turn, whichever legal offers and choices your partner makes.
+- `try` reaches just the positions that dancing those steps would. It refuses them exactly when one
+  is illegal, unoffered or past the ending. Which step and reason it then names is only tested.
+- An undo is accepted exactly when that turn has been danced on this train. It brings back the whole
+  game as it was then, and drops the later turns from the record. Only the count of help differs.
+- Each hint or undo that isn't refused is recorded once, and only `again` clears them.
+- A review of a list of turns finds just the offers and choices that changed the outlook, in order.
+  Each is put down to whoever made it, and yours come with the steps that a hint would advise.
 
 **The deal**
 - Every train starts level, with at least four legal steps, and six turns of best play leave it
@@ -84,6 +119,10 @@ and don't read it. They don't show that dealing ends.
   picture and warning, the prompt and the verdict. On every turn of 20 dances with a novice and 20
   with a regular, they compare `why` with the sequence that was kept.
   The telling of a nudge or a bend is tested by examples.
+- The lessons' words, including the two counts in the verdict. `try` is compared with what really
+  happened between any two turns of 40 dances, and the rest are tested by examples.
+- That `review` waits for the ending, and is given the turns on record.
+- That a hint on turn 1 and a review each take under two seconds, on four of the slowest trains.
 - That a fair train is found, how many passengers, trunks and bends it has, and that the bends
   alternate.
 - That looking ahead wins dances.
