@@ -122,7 +122,7 @@ and don't read it. They don't show that dealing ends.
 - The lessons' words, including the two counts in the verdict. `try` is compared with what really
   happened between any two turns of 40 dances, and the rest are tested by examples.
 - That `review` waits for the ending, and is given the turns on record.
-- That a hint on turn 1 and a review each take under two seconds, on four of the slowest trains.
+- That a hint on turn 1 and a review each take under two seconds, on seven of the slowest trains.
 - That a fair train is found, how many passengers, trunks and bends it has, and that the bends
   alternate.
 - That looking ahead wins dances.

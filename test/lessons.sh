@@ -11,7 +11,7 @@ done > moves
 echo review >> moves
 
 # These are among the slowest trains to search.
-for train in 23 633 3562 4092; do
+for train in 23 633 3562 4092 66900 80273 88162; do
   echo hint | timeout 2 "$PROGRAM" --train "$train" > out
   grep -q "^Outlook: " out
   timeout 2 "$PROGRAM" --train "$train" < moves > out
