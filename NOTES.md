@@ -1,10 +1,10 @@
 # Notes
 
 ## Open questions about the spec
-- **Did the lessons ticket's case 2 mean `try g s g b`?** It says that `try g s g s` on train 1 leaves
-  you no room to sway. In the real dance, that side step lands a row short of the top windows, and
-  the bend does sway you. It's the back step that has no room, and both end in the same place, with
-  your forfeit on turn 5. By rule 10, `try` tells what really happens.
+- **Should `why` and an offer that's already made keep the old skill after `partner`?** The ticket
+  says that from then on, offers and `why` look as far ahead as the new skill. But a new search
+  would show a sequence that the partner never acted on (rule 6), and could withdraw an offer that a
+  hint relied on (rule 9). So both stay as they were until your next offer.
 
 ## Rules that must always hold
 1. I can offer a step exactly when it brings both of us onto clear floor, and so can my partner.
@@ -22,6 +22,9 @@
    turn, against any partner.
 10. `try` shows just what those steps would really do, and `try`, `hint` and `review` never change
     the dance, my partner's decisions or `why`.
+11. The `partner` command never costs me a turn, and moves nobody.
+12. Changing the skill before my first offer gives the very dance that starting with that partner
+    would.
 
 ## Other rules
 The game's `help` (src/help.stet) gives the steps, the nudges and the bends.
@@ -70,3 +73,11 @@ The game's `help` (src/help.stet) gives the steps, the nudges and the bends.
   Only `again` clears them.
 - A refusal says what's wrong and changes nothing. Every line fits 80 columns, and every answer
   comes within two seconds.
+
+### Changing partners
+- `partner novice`, `partner regular` or `partner maestro` changes the skill, at any point in a
+  dance or after its ending. The partner uses it whenever it next thinks, which is when you offer.
+- The skill lasts until you change it again, through `undo` and `again`, and doesn't count as help.
+  An undo brings back the offer and `why` of that turn, whichever skill made them.
+- `partner` alone names the skill, and naming the present one says so. Neither changes anything.
+- Both words are typed in full. Anything else after `partner` is refused, even a comma.
