@@ -15,12 +15,12 @@ pub type Refusal =
 
 pub type Game {
   pub readonly position: Dance,
-  pub readonly skill: Skill,
-  pub readonly plan: Plan?,  // The plan behind the partner's latest choice and offer.
+  pub readonly skill: Skill,  // The skill for the partner's next plan.
+  pub readonly plan: Plan?,   // The plan behind the partner's latest choice and offer.
 }
   claim if @plan is some(plan) {
-    partner.is_foreseen(plan.chose, partner.promised_depth(@skill))
-      and partner.is_foreseen(plan.declined, partner.promised_depth(@skill))
+    partner.is_foreseen(plan.chose, partner.promised_depth(plan.skill))
+      and partner.is_foreseen(plan.declined, partner.promised_depth(plan.skill))
   }
 
   // When the partner leads, its plan has an offer for this very position.
@@ -37,6 +37,14 @@ pub fn Game.new(position: Dance, skill: Skill) -> Game {
   Game { position, skill, plan: none }
 }
 
+// The plan is kept, since the partner has acted on it: its offer stands, and `why` tells of it.
+pub fn Game.with_skill(self, skill: Skill) -> Game {
+  claim result.skill == skill and result.position == @position and result.plan == @plan
+  claim result.partners_offer() == @partners_offer()
+
+  Game { ..self, skill }
+}
+
 // Returns none unless it's the partner's lead.
 pub fn Game.partners_offer(self) -> Offer? {
   claim (result is not none) == (@position.leader() is :partner and @position.ending() is none)
@@ -48,8 +56,8 @@ pub fn Game.partners_offer(self) -> Offer? {
   }
 
   // No step that's left out is better for the partner than either of these. One of the turns that
-  // its skill promises went on the choice that it has just made.
-  spec depth = partner.promised_depth(@skill) - 1
+  // its plan's skill promises went on the choice that it has just made.
+  spec depth = partner.promised_depth(@plan?.skill else @skill) - 1
   claim every step in Step.all {
     if result is some(offer) and @position.is_legal(step) and not offer.has(step) {
       search.is_no_better(@position, step, offer.first, depth)

@@ -80,3 +80,17 @@ test "a maestro's own offer is its best over the nine turns that are left of its
   )
   expect worth == search.score(game.position, 9)
 }
+
+test "a new skill leaves the offer that's been made, and is used for the next plan" {
+  (first, second) = (each(Skill.all), each(Skill.all))
+  var game = Game(deal.train(1), first)
+  _ = game.lead(Offer { first: :giro, second: :back })
+  var changed = game.with_skill(second)
+  expect (changed.position, changed.plan) == (game.position, game.plan)
+  expect changed.partners_offer() == game.partners_offer()
+
+  _ = play_well(edit changed, 2)
+  var fresh = Game(changed.position, second)
+  expect play_well(edit changed, 2) == play_well(edit fresh, 2)
+  expect changed == fresh
+}

@@ -67,7 +67,8 @@ pub spec fn is_foreseen(line: Line, depth: Size) -> Bool {
 
 // The partner thinks once a round, when you offer. The line that it `chose` begins with its choice,
 // and goes on with its own next offer. `declined` is what it foresaw after your other step.
-pub data Plan { chose: Line, declined: Line }
+// `skill` is the one that it thought with, which may have been changed since.
+pub data Plan { skill: Skill, chose: Line, declined: Line }
 
 // The higher that a step ranks, the better it is for the leader. Of two that come to the same in
 // the end, the better is the one that gains ground sooner.
@@ -154,6 +155,7 @@ fn foresee(opening: Exchange, depth: Size) -> Line {
 
 pub fn plan(position: Dance, offer: Offer, skill: Skill) -> Plan uses nothing {
   require position.allows(offer)
+  claim result.skill == skill
   spec depth = promised_depth(skill)
   claim is_foreseen(result.chose, depth) and is_foreseen(result.declined, depth)
   spec chosen = result.chose.exchanges[0]
@@ -164,6 +166,7 @@ pub fn plan(position: Dance, offer: Offer, skill: Skill) -> Plan uses nothing {
 
   taken = best_choice(position, offer, skill.depth)
   Plan {
+    skill,
     chose: foresee(Exchange(position, offer, taken), skill.depth),
     declined: foresee(Exchange(position, offer, offer.other_than(taken)), skill.depth),
   }
