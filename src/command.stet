@@ -1,5 +1,6 @@
 // What the player can type.
 import ./couple { Step }
+import ./partner { Skill }
 
 pub type Keyword = why | hint | review | look | again | help | quit
 
@@ -8,8 +9,10 @@ pub type Command =
   | steps(List<Step>)
   | imagine(List<Step>)
   | undo(turn: Int?)
+  | partner(skill: Skill?)
   | bad_try
   | bad_undo
+  | bad_partner
   | unknown
 
 // A step goes by its name or its first letter.
@@ -34,6 +37,14 @@ fn parse_undo(words: [Str]) -> Command {
   }
 }
 
+fn parse_partner(words: [Str]) -> Command {
+  match words {
+    [] => :partner(none)
+    [word] if Skill.from_name(word) is some(skill) => :partner(skill)
+    else => :bad_partner
+  }
+}
+
 // A blank line is a list of no steps.
 pub fn parse(line: Str) -> Command {
   text = line.lower_ascii().replace(",", " ")
@@ -42,6 +53,7 @@ pub fn parse(line: Str) -> Command {
   words = text.words().list()
   match words {
     ["undo", ..] => parse_undo(words[1..])
+    ["partner", ..] => if line.contains(",") { :bad_partner } else { parse_partner(words[1..]) }
     ["try", ..] => if parse_steps(words[1..]) is some(steps) and not steps.is_empty() {
       :imagine(steps)
     } else {
@@ -59,6 +71,8 @@ expect parse("walk waltz") == :unknown
 expect parse("Try giro, S g") == :imagine([:giro, :side, :giro])
 expect parse("undo") == :undo(none)
 expect parse(" UNDO  12 ") == :undo(12)
+expect parse("partner") == :partner(none)
+expect parse("  Partner   NOVICE ") == :partner(:novice)
 
 test "a step goes by its name or its first letter, and a slip of the finger is no step" {
   step = each(Step.all)

@@ -38,7 +38,7 @@ pub fn Game.new(position: Dance, skill: Skill) -> Game {
 }
 
 // The plan is kept, since the partner has acted on it: its offer stands, and `why` tells of it.
-pub fn Game.with_skill(self, skill: Skill) -> Game {
+pub fn Game.with_skill(take self, skill: Skill) -> Game {
   claim result.skill == skill and result.position == @position and result.plan == @plan
   claim result.partners_offer() == @partners_offer()
 

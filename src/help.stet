@@ -44,6 +44,11 @@ pub const rules = """
   Each shows a step's result, after any nudge and bend. +2 is two paces your way.
   "frees left" means that your left foot will be the free one.
 
+  YOUR PARTNER
+  A novice looks 2 turns ahead, a regular 5 and a maestro 10. You may change the
+  skill at any time, and it lasts through undo and again. Your partner thinks when
+  you offer, so until your next offer, its own offer and why stay as they were.
+
   THE LESSONS
   The outlook is your result (win, draw or loss) if you both play perfectly to
   the very end, whatever your partner's skill. An offer that's been made stands.
@@ -61,6 +66,9 @@ pub const rules = """
     undo       take back the latest turn, even after the ending
     undo 3     return to your decision on turn 3, once it's been danced
     review     once the dance is over, see each slip, with advice for yours
+    partner    hear your partner's skill
+    partner novice, partner regular or partner maestro
+               change that skill; it costs no turn, and doesn't count as help
     look       see the corridor again
     again      board the next train, once this dance is over
     help       read this

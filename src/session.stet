@@ -11,6 +11,7 @@ import ./review
 import ./why
 
 // The whole game is kept, so an undo brings back the partner's plan along with the position.
+// Only the skill stays as it is.
 data Danced { before: Game, exchange: Exchange }
 
 pub type Session {
@@ -99,7 +100,8 @@ pub fn Session.answer(edit self, line: Str) -> List<Text> {
   claim match command.parse(line) {
     :steps(steps) => is_answered(@game, before, steps)
     :undo(turn) if (old @past).get((turn else (old @past).size) - 1) is some(danced) =>
-      @game == danced.before
+      @game == danced.before.with_skill(before.skill)
+    :partner(some(skill)) => @game == before.with_skill(skill)
     :keyword(:again) if before.position.ending() is not none =>
       @game == Game(deal.train(old @train +% 1), before.skill)
     else => @game == before
@@ -126,6 +128,8 @@ pub fn Session.answer(edit self, line: Str) -> List<Text> {
     :steps(steps) => @dance(steps) catch reason { [narration.refusal(reason)] }
     :imagine(steps) => lesson.imagine(@game, steps) catch misstep { [lesson.refusal(misstep)] }
     :undo(turn) => @undo(turn else @past.size)
+    :partner(none) => ["Your partner is a {@game.skill}."]
+    :partner(some(skill)) => @change_partner(skill)
     :keyword(:why) => why.explain(@game)
     :keyword(:hint) => @hint() catch reason { [narration.refusal(reason)] }
     :keyword(:review) => @review()
@@ -138,6 +142,7 @@ pub fn Session.answer(edit self, line: Str) -> List<Text> {
     }
     :bad_try => ["After try, name one or more steps and nothing else, as in try walk side."]
     :bad_undo => ["Type undo by itself, or with the number of a turn that's been danced."]
+    :bad_partner => ["After partner, name one skill: novice, regular or maestro."]
     :unknown => ["That's not a step or a command. Type help to see them all."]
   }
 }
@@ -146,6 +151,12 @@ fn Session.board_next_train(edit self) -> List<Text> {
   if @game.position.ending() is none { return ["One doesn't leave in the middle of a tango."] }
   self = Session(@train +% 1, @game.skill)  // After the highest number comes 0.
   @opening()
+}
+
+fn Session.change_partner(edit self, skill: Skill) -> List<Text> {
+  if skill == @game.skill { return ["Your partner is already a {skill}."] }
+  @game = @game.with_skill(skill)
+  ["Your partner now dances as a {skill}."]
 }
 
 fn Session.hint(edit self) -> List<Text> {
@@ -163,7 +174,7 @@ fn Session.undo(edit self, turn: Int) -> List<Text> {
     return ["Turn {turn} hasn't been danced. The latest was turn {@past.size}."]
   }
 
-  @game = @past[turn - 1].before
+  @game = @past[turn - 1].before.with_skill(@game.skill)
   @past.truncate(turn - 1)
   @aids.push(:undo)
   ["You retrace your steps to turn {turn}.", ""] + @scene()

@@ -106,6 +106,29 @@ test "an undo to any turn brings back the session as it was, apart from the coun
   }
 }
 
+test "on any turn, partner changes the skill and nothing else, and an undo leaves it" {
+  (number, first) = (u32(each(0..4)), each(Skill.all))
+  var session = Session(number, first)
+  games = rehearse(number, first)
+  for index, game in games {
+    if index > 0 { _ = session.answer(typed_move(session.game, game)) }
+    for skill in Skill.all {
+      var changed = copy session
+      _ = changed.answer("partner {skill}")
+      expect changed.answer("partner") == ["Your partner is a {skill}."]
+      expect changed.prompt() == session.prompt()
+      expect changed.answer("look") == session.answer("look")
+      expect changed.answer("why") == session.answer("why")
+      expect changed == Session { ..session, game: game.with_skill(skill) }
+
+      for earlier in reverse games[..index] {
+        _ = changed.answer("undo")
+        expect changed.game == earlier.with_skill(skill)
+      }
+    }
+  }
+}
+
 test "a forfeit says what was left, and who wins" {
   expect dancing(".nn.. .YPc. .....").opening().last_items(2) == [
     "You lead, but the ocho is the only legal step.",
