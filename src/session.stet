@@ -121,6 +121,23 @@ pub fn Session.answer(edit self, line: Str) -> List<Text> {
     else => @past == old @past and @aids == old @aids
   }
 
+  // Changing partners costs no turn, moves nobody and withdraws no offer.
+  claim if command.parse(line) is :partner(_) {
+    @game.position == before.position and @game.partners_offer() == before.partners_offer()
+  }
+
+  // The skill lasts until another is named.
+  claim @game.skill == match command.parse(line) {
+    :partner(some(skill)) => skill
+    else => before.skill
+  }
+
+  // On a train that's just been boarded, it's the same as having boarded with that partner.
+  claim if command.parse(line) is :partner(some(skill))
+      and before == Game(deal.train(old @train), before.skill) {
+    self == Session { ..old self, game: Game(deal.train(old @train), skill) }
+  }
+
   claim @train == old @train or command.parse(line) == :keyword(:again)
   claim if @has_quit { old @has_quit or command.parse(line) == :keyword(:quit) }
 
