@@ -14,6 +14,12 @@ for partner in novice regular maestro; do
   "$PROGRAM" --train 3 --partner "$partner" < moves > first
   grep -Eq "You win!|Your partner wins\.|It's a draw\." first
   "$PROGRAM" --train 3 --partner "$partner" < moves | cmp - first
+
+  # Changing to this partner before the first offer prints the same dance.
+  { echo partner novice; echo "partner $partner"; cat moves; } | "$PROGRAM" --train 3 > changed
+  sed -n '/^You offer /,$p' first > dance
+  test -s dance
+  sed -n '/^You offer /,$p' changed | cmp - dance
 done
 
 # A huge line that isn't text is just another mistake.
