@@ -36,6 +36,15 @@ Train 1 begins like this, with a small picture of where each legal step would le
 Type two steps to offer them, as in `side back` or `s b`, and one to choose it. `why` prints the
 sequence that your partner foresaw. `help` has the steps, the passengers and the other commands.
 
+## Changing partners
+`partner novice`, `partner regular` or `partner maestro` changes the skill, at any point in a dance
+or after its ending, and `partner` alone names it. Both words are typed in full. It costs no turn
+and doesn't count as help. The skill lasts until you change it again, through `undo` and `again`, so
+`--partner` only sets the first one.
+
+Your partner thinks when you offer, so that's when the new skill first shows. Until then, an offer
+that it has made stands, and `why` still tells of the sequence that it acted on.
+
 ## Lessons
 The *outlook* is your result (win, draw or loss) if both dancers play perfectly to the very end,
 whatever your partner's skill. An offer that's already made stands.
@@ -70,21 +79,25 @@ If you used hints or undos on a train, its verdict adds a line like `Helped by 2
 - A pivot, giro or ocho nudges just the passenger that `help` describes, in the way that it
   describes. Then a bend sways just those who have room, and gives nobody any ground. Nothing else
   moves the crowd. The number of each kind of passenger never changes, and luggage never moves.
-- A line that isn't read as a legal move changes nothing in the game, except for an `undo`, or
-  `again` once the dance is over. So `try`, `hint` and `review` leave the position, your partner's
-  offer and its plan for `why` as they were.
+- A line that isn't read as a legal move changes nothing in the game, except for an `undo`, a
+  change of skill, or `again` once the dance is over. So `try`, `hint` and `review` leave the
+  position, your partner's offer and its plan for `why` as they were.
 
 **Your partner**
 - It values a position by the ground gained, and puts any win above that and any loss below it.
 - The search's shortcuts lose nothing: a score is just what the leader can be sure of that many
   turns ahead.
-- At the depth given above for its skill, it never takes the step that's worse for it, and the offer
-  that it puts to you leaves out no step that's better for it than either of the two.
+- At the depth given above for the skill that it had when you offered, it never takes the step
+  that's worse for it, and the offer that it puts to you leaves out no step that's better for it
+  than either of the two.
 - The sequence that's kept for `why` is the one that it acted on: it begins with its choice, and
   goes on with its offer. A second one begins with the step that it turned down.
 - Both sequences last 2, 5 or 10 turns, unless the dance ends first. Each turn in them is legal and
   starts where the last one ended, and each but the first is best play by both of you, as far as
   the sequence looks.
+- `partner` changes only the skill. It costs no turn, moves nobody, isn't counted as help, and
+  leaves your partner's offer and its plan for `why` as they were. Nothing else changes the skill.
+- Changing the skill before your first offer gives the very game that starting with it would.
 
 **The lessons**
 - A hint is given exactly when the dance isn't over. It lists just the steps that you may name, its
@@ -94,7 +107,8 @@ If you used hints or undos on a train, its verdict adds a line like `Helped by 2
 - `try` reaches just the positions that dancing those steps would. It refuses them exactly when one
   is illegal, unoffered or past the ending. Which step and reason it then names is only tested.
 - An undo is accepted exactly when that turn has been danced on this train. It brings back the whole
-  game as it was then, and drops the later turns from the record. Only the count of help differs.
+  game as it was then, and drops the later turns from the record. Only the count of help differs,
+  and the skill if you've changed it since.
 - Each hint or undo that isn't refused is recorded once, and only `again` clears them.
 - A review of a list of turns finds just the offers and choices that changed the outlook, in order.
   Each is put down to whoever made it, and yours come with the steps that a hint would advise.
@@ -121,6 +135,7 @@ and don't read it. They don't show that dealing ends.
   The telling of a nudge or a bend is tested by examples.
 - The lessons' words, including the two counts in the verdict. `try` is compared with what really
   happened between any two turns of 40 dances, and the rest are tested by examples.
+- What `partner` prints, and that the next train's opening line names the skill.
 - That `review` waits for the ending, and is given the turns on record.
 - That a hint on turn 1 and a review each take under two seconds, on seven of the slowest trains.
 - That a fair train is found, how many passengers, trunks and bends it has, and that the bends
