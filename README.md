@@ -67,6 +67,10 @@ whatever your partner's skill. An offer that's already made stands.
 If you used hints or undos on a train, its verdict adds a line like `Helped by 2 hints and 1 undo.`
 
 ## What's proved
+The proofs cover the game's rules and decisions. Reading what you type, and drawing and wording the
+answers, are proved only not to panic. Where a rule below mentions `help`, it's proved against a
+copy of those rules that was made by hand.
+
 **The dance**
 - Each step moves the two dancers and frees a foot as `help` describes, and it's legal exactly when
   both land on clear floor. They never stand anywhere else, even after a nudge or a bend. (A broken
@@ -85,23 +89,21 @@ If you used hints or undos on a train, its verdict adds a line like `Helped by 2
 
 **Your partner**
 - It values a position by the ground gained, and puts any win above that and any loss below it.
-- The search's shortcuts lose nothing: a score is just what the leader can be sure of that many
-  turns ahead.
-- At the depth given above for the skill that it had when you offered, it never takes the step
-  that's worse for it, and the offer that it puts to you leaves out no step that's better for it
-  than either of the two.
+- Its search gives the same scores as trying every offer and choice would, as far as it looks.
+- It takes the better of your two steps for itself, and offers its own best two. It judges them by
+  looking as far ahead as its skill allowed when you offered.
 - The sequence that's kept for `why` is the one that it acted on: it begins with its choice, and
   goes on with its offer. A second one begins with the step that it turned down.
 - Both sequences last 2, 5 or 10 turns, unless the dance ends first. Each turn in them is legal and
-  starts where the last one ended, and each but the first is best play by both of you, as far as
-  the sequence looks.
+  starts where the last one ended. After the first turn, both of you play your best, as far as the
+  sequence looks.
 - `partner` changes only the skill. It costs no turn, moves nobody, isn't counted as help, and
   leaves your partner's offer and its plan for `why` as they were. Nothing else changes the skill.
 - Changing the skill before your first offer gives the very game that starting with it would.
 
 **The lessons**
 - A hint is given exactly when the dance isn't over. It lists just the steps that you may name, its
-  outlooks are the best results that you can be sure of, and its advice ranks highest.
+  outlooks are the best results that you can be sure of, and it advises the steps that rank highest.
 - If you follow every hint from some turn on, you never finish worse than the outlook given on that
   turn, whichever legal offers and choices your partner makes.
 - `try` reaches just the positions that dancing those steps would. It refuses them exactly when one
@@ -110,20 +112,20 @@ If you used hints or undos on a train, its verdict adds a line like `Helped by 2
   game as it was then, and drops the later turns from the record. Only the count of help differs,
   and the skill if you've changed it since.
 - Each hint or undo that isn't refused is recorded once, and only `again` clears them.
-- A review of a list of turns finds just the offers and choices that changed the outlook, in order.
-  Each is put down to whoever made it, and yours come with the steps that a hint would advise.
+- A review finds just the offers and choices that changed the outlook, in order. Each is put down to
+  whoever made it, and yours come with the steps that a hint would advise.
+
+`hint`, `try` and `review` are proved right for the position, steps or turns that they're given.
+That they're given those of your dance is only tested.
 
 **The deal**
 - Every train starts level, with at least four legal steps, and six turns of best play leave it
   within a pace of level. That's checked on every deal, and a train that fails is dealt again.
+  It doesn't make the whole dance even: your outlook at the start may be a win or a loss.
 
 **The program**
 - Nothing that you type can make it panic, and neither can any train or position. It can still run
-  out of memory, on a line of input that never ends.
-
-Apart from that, the proofs stop short of text: they begin with the command that a line was read as,
-and end before anything is drawn or worded. The claims have their own copy of the rules in `help`,
-and don't read it. They don't show that dealing ends.
+  out of memory on a huge line of input, and it stops if its output can't be written.
 
 ## What's only tested
 - Reading what you type, that the options choose the train and the partner, and that the train is
@@ -136,8 +138,8 @@ and don't read it. They don't show that dealing ends.
 - The lessons' words, including the two counts in the verdict. `try` is compared with what really
   happened between any two turns of 40 dances, and the rest are tested by examples.
 - What `partner` prints, and that the next train's opening line names the skill.
-- That `review` waits for the ending, and is given the turns on record.
+- That `review` waits for the ending.
 - That a hint on turn 1 and a review each take under two seconds, on seven of the slowest trains.
-- That a fair train is found, how many passengers, trunks and bends it has, and that the bends
+- That dealing ends with a train, how many passengers, trunks and bends it has, and that the bends
   alternate.
 - That looking ahead wins dances.
