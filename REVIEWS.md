@@ -30,3 +30,28 @@
   misses of `partner`; `undo` with 0, a sign, and numbers past 64 bits; commands after the ending;
   bad options; a last line with no newline; Ctrl-D at a terminal; and the program piped into itself.
   Output to a full disk is reported, with exit code 101.
+
+## 2027-01-06, a second review, at c7d5c49
+**No bug found.** The two questions above still stand, and I have none to add.
+
+### What I tried
+- **The early turns, which the last review didn't search.** A new model of the rules, in C++, tried
+  every step to the station with no pruning. It agreed with the built program on 15,830 hints and
+  2,998 of a maestro's decisions on turns 1 to 8, and on 3,672 whole reviews.
+- **Every word of each answer**, over the same 612 sessions and 30,710 turns, mixed with `partner`,
+  `undo` and `again`. That covers the nudges and bends, ties between steps, the sequence that `why`
+  turned down, and each reason for refusing a `try`. It also covers the surprise in `why`, which was
+  rightly left out the 35 times that both steps led to the same place. `again` on train 4294967295
+  boards train 0. The slowest answer took 0.19 s.
+- **That the tickets left old dances alone.** On 150 random trains, the moves and `why` print just
+  what they did before `partner` (802d642). They also match the build before the lessons (d6a5d74),
+  apart from the welcome and the closing prompt.
+- **The deal.** Trains 1 to 500 are all different, and all meet the rule for a fair train. With
+  perfect play, 232 are wins, 87 draws and 181 losses. On train 232, following every hint against a
+  maestro ends in your forfeit on turn 9, and the first hint does say that it's a loss. The owner
+  accepted such deals in the lessons' ticket.
+- **A long session.** Memory stayed at 4.5 MB over 500 rounds of an offer, `hint`, `why` and `undo`,
+  and the verdict counted them all. 2,000 rounds took four times as long as 500.
+- **A terminal**, both blocking and not: a resize, and a stop and resume, in mid-line; backspace and
+  an arrow key; 40 pasted commands whose answers are read late; and Ctrl-C's signal. No input or
+  output was lost. Closing the terminal ends the program.
