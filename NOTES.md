@@ -1,11 +1,5 @@
 # Notes
 
-## Open questions about the spec
-- **Should `why` and an offer that's already made keep the old skill after `partner`?** The ticket
-  says that from then on, offers and `why` look as far ahead as the new skill. But a new search
-  would show a sequence that the partner never acted on (rule 6), and could withdraw an offer that a
-  hint relied on (rule 9). So both stay as they were until your next offer.
-
 ## Rules that must always hold
 1. I can offer a step exactly when it brings both of us onto clear floor, and so can my partner.
 2. The embrace never breaks, and we never stand on a passenger, on luggage or outside the corridor.
@@ -72,11 +66,12 @@ The game's `help` (src/help.stet) gives the steps, the nudges and the bends.
   don't count. The verdict gives both counts unless both are 0, and so does `look` after the ending.
   Only `again` clears them.
 - A refusal says what's wrong and changes nothing. Every line fits 80 columns, and every answer
-  comes within two seconds.
+  comes within two seconds of its line having been read. A typed line has no longest length.
 
 ### Changing partners
 - `partner novice`, `partner regular` or `partner maestro` changes the skill, at any point in a
   dance or after its ending. The partner uses it whenever it next thinks, which is when you offer.
+  Until then, an offer that's been made and `why` keep the old skill.
 - The skill lasts until you change it again, through `undo` and `again`, and doesn't count as help.
   An undo brings back the offer and `why` of that turn, whichever skill made them.
 - `partner` alone names the skill, and naming the present one says so. Neither changes anything.
