@@ -67,6 +67,24 @@ test "following the hints wins train 35" {
   expect session.answer("review") == ["At the start: a win.", "You made no slip."]
 }
 
+test "following the hints loses train 232 to a maestro, with no slip" {
+  var session = Session(232, :maestro), answer = List<Text>()
+  for advice in [
+    "side back", "ocho", "walk giro", "ocho", "walk giro", "ocho", "giro ocho", "walk",
+  ] {
+    expect session.answer("hint").last() == "Outlook: loss. Advice: {advice}."
+    answer = session.answer(advice)
+  }
+
+  expect answer.last_items(3) == [
+    "You lead, but no step is legal.",
+    "You forfeit, and are towed off to admire the scenery. Your partner wins.",
+    "Helped by 8 hints and 0 undos.",
+  ]
+
+  expect session.answer("review") == ["At the start: a loss.", "You made no slip."]
+}
+
 test "a hint is refused once the dance is over" {
   var session = lost_dance()
   expect session.answer("hint") == ["This dance is over."]

@@ -67,6 +67,43 @@ test "each move is told, and followed by the scene that it led to" {
   expect followed == ["You take the ocho.", ""] + narration.scene(session.game)
 }
 
+test "of two offered steps that rank the same, the partner takes the one named first" {
+  var session = Session(2, :regular)
+  expect session.answer("side back")[0].ends_with("Your partner takes the side.")
+  expect session.prompt() == "Choose walk or giro. (Or ask why.)"
+  _ = session.answer("undo")
+  expect session.answer("back side")[0].ends_with("Your partner takes the back.")
+  expect session.prompt() == "Choose side or ocho. (Or ask why.)"
+}
+
+test "the usual order settles a tie in the partner's offer" {
+  // The side is its best step, and the pivot and the giro tie for second.
+  var session = Session(13, :regular)
+  expect session.answer("side pivot")[0].ends_with("Your partner takes the side.")
+  expect session.prompt() == "Choose side or pivot. (Or ask why.)"
+}
+
+test "a comma counts as a space, except on a line about the partner" {
+  var session = Session(1, :regular)
+  expect session.answer("or") == [] and session.answer(",") == []
+  expect session == Session(1, :regular)
+  _ = session.answer("giro,back")
+  expect session.answer("giro").any(line => line.starts_with("Turn 3 of 16."))
+  expect session.answer("undo, 02")[0] == "You retrace your steps to turn 2."
+  expect session.answer("hint,").last() == "Outlook: draw. Advice: giro."
+  expect session.answer(each("partner,", ",partner", ", partner novice", "partner,novice"))
+    == ["After partner, name one skill: novice, regular or maestro."]
+}
+
+test "neither choice is a surprise if a bend brings both to the same place" {
+  var session = Session(1, :regular)
+  for line in ["side back", "ocho", "walk giro"] { _ = session.answer(line) }
+  expect session.prompt() == "Choose side or back. (Or ask why.)"
+  step = each("side", "back")
+  expect session.answer(step)[0] == "You take the {step}."
+  expect not session.answer("why").any(line => line.contains("surprise"))
+}
+
 // What the player types to get from one game of a rehearsal to the next.
 fn typed_move(game: Game, next: Game) -> Text {
   plan = next.plan else panic("the player has led")
@@ -159,6 +196,13 @@ test "again boards the next train, with the same partner" {
   var session = Session { train: 0, game: Game(sketched(".nn.. .YPc. ....."), skill) }
   expect session.answer("again")[0] == "Train 1, with a {skill} for a partner."
   expect session == Session(1, skill)
+}
+
+test "after the highest train comes train 0" {
+  var session = Session(4294967295, :regular)
+  _ = session.answer("side back")
+  expect session.answer("giro").any(line => line.starts_with("You forfeit"))
+  expect session.answer("again")[0] == "Train 0, with a regular for a partner."
 }
 
 test "help gives each step's beats and each passenger's letter and way, in 80 columns" {

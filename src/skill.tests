@@ -116,6 +116,17 @@ test "an undo to the partner's lead is as if the skill had been changed there" {
   }
 }
 
+test "an undo brings back an offer and a why of the old skill, until you offer again" {
+  var session = Session(3, :novice)
+  for line in ["back giro", "partner maestro", "pivot", "undo"] { _ = session.answer(line) }
+  expect session.prompt() == "Choose back or pivot. (Or ask why.)"
+  expect foreseen_turns(edit session) == [1, 2]
+
+  _ = session.answer("undo")
+  expect respond(edit session, "back giro") == "giro. Choose walk or back."
+  expect session.answer("hint").last() == "Outlook: loss. Advice: walk."
+}
+
 test "help explains the command, and how far each skill looks" {
   var session = Session(1, :regular)
   help = session.answer("help").join("\n")
