@@ -1,6 +1,7 @@
 // What the player can type.
 import ./couple { Step }
 import ./partner { Skill }
+import ./refusal { Refusal }
 
 pub type Keyword = why | hint | review | look | again | help | quit
 
@@ -10,10 +11,6 @@ pub type Command =
   | imagine(List<Step>)
   | undo(turn: Int?)
   | partner(skill: Skill?)
-  | bad_try
-  | bad_undo
-  | bad_partner
-  | unknown
 
 // A step goes by its name or its first letter.
 fn parse_step(word: Str) -> Step? {
@@ -33,7 +30,7 @@ fn parse_undo(words: [Str]) -> Command {
   match words {
     [] => :undo(none)
     [word] if word.parse_digits(10) is some(turn) => :undo(turn)
-    else => :bad_undo
+    else => fail Refusal.malformed_undo
   }
 }
 
@@ -41,7 +38,7 @@ fn parse_partner(words: [Str]) -> Command {
   match words {
     [] => :partner(none)
     [word] if Skill.from_name(word) is some(skill) => :partner(skill)
-    else => :bad_partner
+    else => fail Refusal.malformed_partner
   }
 }
 
@@ -53,13 +50,17 @@ pub fn parse(line: Str) -> Command {
   words = text.words().list()
   match words {
     ["undo", ..] => parse_undo(words[1..])
-    ["partner", ..] => if line.contains(",") { :bad_partner } else { parse_partner(words[1..]) }
+    ["partner", ..] => if line.contains(",") {
+      fail Refusal.malformed_partner
+    } else {
+      parse_partner(words[1..])
+    }
     ["try", ..] => if parse_steps(words[1..]) is some(steps) and not steps.is_empty() {
       :imagine(steps)
     } else {
-      :bad_try
+      fail Refusal.malformed_try
     }
-    else => :steps(parse_steps(words) else return :unknown)
+    else => :steps(parse_steps(words) else fail Refusal.unknown_command)
   }
 }
 
@@ -67,7 +68,7 @@ expect parse(" Quit ") == :keyword(:quit)
 expect parse("walk, or P") == :steps([:walk, :pivot])
 expect parse("w r s b p g o") == :steps(Step.all)
 expect parse("") == :steps([])
-expect parse("walk waltz") == :unknown
+expect parse("walk waltz") fails :unknown_command
 expect parse("Try giro, S g") == :imagine([:giro, :side, :giro])
 expect parse("undo") == :undo(none)
 expect parse(" UNDO  12 ") == :undo(12)
@@ -77,6 +78,7 @@ expect parse("  Partner   NOVICE ") == :partner(:novice)
 test "a step goes by its name or its first letter, and a slip of the finger is no step" {
   step = each(Step.all)
   expect parse(step.name) == :steps([step]) and parse(step.name.upper_ascii()) == :steps([step])
-  expect parse(step.name.first_bytes(2)) == :unknown and parse("{step}s") == :unknown
-  expect parse("{step} why") == :unknown
+  expect parse(step.name.first_bytes(2)) fails :unknown_command
+  expect parse("{step}s") fails :unknown_command
+  expect parse("{step} why") fails :unknown_command
 }

@@ -1,11 +1,8 @@
 // Imagines steps from the present position, without dancing them.
 import ./couple { Step }
-import ./dance { Dance, Ending }
+import ./dance { Dance }
 import ./game { Game }
-
-pub type Obstacle = ended(Ending) | illegal | not_offered
-
-pub data Misstep { step: Step, turn: Int, obstacle: Obstacle }
+import ./refusal { Refusal }
 
 // Where these steps lead, or none if one of them is past the ending, illegal or unoffered.
 spec fn destination(game: Game, steps: [Step]) -> Dance? {
@@ -37,10 +34,10 @@ pub fn positions(game: Game, steps: [Step]) -> List<Dance> {
     position = reached[index]
     prove next is none or next == position.after(step)
     turn = position.turn
-    if position.ending() is some(ending) { fail Misstep { step, turn, obstacle: :ended(ending) } }
-    if not position.is_legal(step) { fail Misstep { step, turn, obstacle: :illegal } }
+    if position.ending() is some(ending) { fail Refusal.cannot_try(step, turn, :ended(ending)) }
+    if not position.is_legal(step) { fail Refusal.cannot_try(step, turn, :illegal) }
     if index == 0 and game.partners_offer() is some(offer) and not offer.has(step) {
-      fail Misstep { step, turn, obstacle: :not_offered }
+      fail Refusal.cannot_try(step, turn, :not_offered)
     }
 
     reached.push(position.after(step))

@@ -4,14 +4,8 @@ import ./couple { Offer, Step }
 import ./dance { Dance }
 import ./outlook { Solver }
 import ./partner { Exchange, Plan, Skill }
+import ./refusal { Refusal }
 import ./search
-
-pub type Refusal =
-  | dance_is_over
-  | not_your_lead
-  | not_your_choice
-  | illegal(Step)
-  | not_offered(Step)
 
 pub type Game {
   pub readonly position: Dance,

@@ -2,7 +2,7 @@
 import ./coach { Hint }
 import ./couple { Step }
 import ./dance { Dance }
-import ./daydream { Misstep }
+import ./daydream
 import ./game { Game }
 import ./narration
 import ./review { Review, Slip }
@@ -79,16 +79,4 @@ pub fn imagine(game: Game, steps: [Step]) -> List<Text> {
   ["You close your eyes, and imagine:"]
     + lines.map(line => if line.is_empty() { "~" } else { "~ {line}" })
     + ["That was only imagined. You're still on turn {game.position.turn}."]
-}
-
-pub fn refusal(misstep: Misstep) -> Text {
-  reason = match misstep.obstacle {
-    :illegal => "it isn't legal there"
-    :not_offered => "it's legal, but wasn't offered"
-    :ended(:forfeit(:you)) => "you have forfeited by then"
-    :ended(:forfeit(:partner)) => "your partner has forfeited by then"
-    :ended(:station(_)) => "the train is at the station by then"
-  }
-
-  "You can't try the {misstep.step} on turn {misstep.turn}: {reason}."
 }

@@ -315,16 +315,13 @@ test "from any turn of a dance to any later one, try shows what really happened"
       expect lines.all(line => line.size <= 80)
     }
 
-    expect imagine(games[from], steps[from..] + [Step.side]) fails Misstep {
-      obstacle: :ended(_),
-      ..,
-    }
+    expect imagine(games[from], steps[from..] + [Step.side]) fails :cannot_try(_, _, :ended(_))
   }
 }
 
 test "try stops at the station" {
   game = Game(sketched("..... .YP.. .....", turn: 15), :novice)
-  answer = imagine(game, [:walk, :walk, :pivot]) catch misstep { [refusal(misstep)] }
+  answer = imagine(game, [:walk, :walk, :pivot]) catch reason { [reason.message()] }
   expect answer == ["You can't try the pivot on turn 17: the train is at the station by then."]
 }
 

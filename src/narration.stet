@@ -2,7 +2,7 @@
 import ./corridor { Passenger }
 import ./couple { Step }
 import ./dance { Dance, Ending }
-import ./game { Game, Refusal }
+import ./game { Game }
 import ./partner { Exchange }
 import ./view
 
@@ -89,14 +89,4 @@ pub fn prompt(game: Game) -> Text {
   if game.position.ending() is not none { return "Type review, undo, again, why or quit." }
   if game.partners_offer() is some(offer) { return "Choose {offer}. (Or ask why.)" }
   "Offer two of: {game.position.legal_steps().map(step => step.name).join(", ")}."
-}
-
-pub fn refusal(reason: Refusal) -> Text {
-  match reason {
-    :dance_is_over => "This dance is over."
-    :not_your_lead => "It's your partner's lead, so name just one step."
-    :not_your_choice => "It's your lead, so name two steps."
-    :illegal(step) => "The {step} wouldn't bring you both onto clear floor."
-    :not_offered(step) => "Your partner didn't offer the {step}."
-  }
 }

@@ -1,5 +1,5 @@
 // Answers each line that the player types. It uses no ports.
-import ./command
+import ./command { Command }
 import ./couple { Offer, Step }
 import ./deal
 import ./game { Game }
@@ -7,6 +7,7 @@ import ./help
 import ./lesson { Aid }
 import ./narration
 import ./partner { Exchange, Skill }
+import ./refusal { Refusal }
 import ./review
 import ./why
 
@@ -96,8 +97,10 @@ spec fn is_recorded(after: Session, before: Session, steps: [Step]) -> Bool {
 }
 
 pub fn Session.answer(edit self, line: Str) -> List<Text> {
+  // A line that can't be read counts as a blank one, which changes nothing.
+  spec typed = command.parse(line) catch _ { Command.steps([]) }
   spec before = old @game
-  claim match command.parse(line) {
+  claim match typed {
     :steps(steps) => is_answered(@game, before, steps)
     :undo(turn) if (old @past).get((turn else (old @past).size) - 1) is some(danced) =>
       @game == danced.before.with_skill(before.skill)
@@ -108,7 +111,7 @@ pub fn Session.answer(edit self, line: Str) -> List<Text> {
   }
 
   // Nothing else is kept, so only the count of help can tell that a turn was undone.
-  claim match command.parse(line) {
+  claim match typed {
     :steps(steps) => is_recorded(self, old self, steps) and @aids == old @aids
     :undo(turn) if 1 <= (turn else before.position.turn - 1) < before.position.turn =>
       @game.position.turn == (turn else before.position.turn - 1)
@@ -122,33 +125,36 @@ pub fn Session.answer(edit self, line: Str) -> List<Text> {
   }
 
   // Changing partners costs no turn, moves nobody and withdraws no offer.
-  claim if command.parse(line) is :partner(_) {
+  claim if typed is :partner(_) {
     @game.position == before.position and @game.partners_offer() == before.partners_offer()
   }
 
   // The skill lasts until another is named.
-  claim @game.skill == match command.parse(line) {
+  claim @game.skill == match typed {
     :partner(some(skill)) => skill
     else => before.skill
   }
 
   // On a train that's just been boarded, it's the same as having boarded with that partner.
-  claim if command.parse(line) is :partner(some(skill))
-      and before == Game(deal.train(old @train), before.skill) {
+  claim if typed is :partner(some(skill)) and before == Game(deal.train(old @train), before.skill) {
     self == Session { ..old self, game: Game(deal.train(old @train), skill) }
   }
 
-  claim @train == old @train or command.parse(line) == :keyword(:again)
-  claim if @has_quit { old @has_quit or command.parse(line) == :keyword(:quit) }
+  claim @train == old @train or typed == :keyword(:again)
+  claim if @has_quit { old @has_quit or typed == :keyword(:quit) }
 
-  match command.parse(line) {
-    :steps(steps) => @dance(steps) catch reason { [narration.refusal(reason)] }
-    :imagine(steps) => lesson.imagine(@game, steps) catch misstep { [lesson.refusal(misstep)] }
+  @obey(command.parse(line)) catch reason { [reason.message()] }
+}
+
+fn Session.obey(edit self, typed: Command) -> List<Text> {
+  match typed {
+    :steps(steps) => @dance(steps)
+    :imagine(steps) => lesson.imagine(@game, steps)
     :undo(turn) => @undo(turn else @past.size)
     :partner(none) => ["Your partner is a {@game.skill}."]
     :partner(some(skill)) => @change_partner(skill)
     :keyword(:why) => why.explain(@game)
-    :keyword(:hint) => @hint() catch reason { [narration.refusal(reason)] }
+    :keyword(:hint) => @hint()
     :keyword(:review) => @review()
     :keyword(:look) => @scene()
     :keyword(:again) => @board_next_train()
@@ -157,15 +163,11 @@ pub fn Session.answer(edit self, line: Str) -> List<Text> {
       @has_quit = true
       ["Thank you for the dance."]
     }
-    :bad_try => ["After try, name one or more steps and nothing else, as in try walk side."]
-    :bad_undo => ["Type undo by itself, or with the number of a turn that's been danced."]
-    :bad_partner => ["After partner, name one skill: novice, regular or maestro."]
-    :unknown => ["That's not a step or a command. Type help to see them all."]
   }
 }
 
 fn Session.board_next_train(edit self) -> List<Text> {
-  if @game.position.ending() is none { return ["One doesn't leave in the middle of a tango."] }
+  if @game.position.ending() is none { fail Refusal.too_soon_to_leave }
   self = Session(@train +% 1, @game.skill)  // After the highest number comes 0.
   @opening()
 }
@@ -183,13 +185,8 @@ fn Session.hint(edit self) -> List<Text> {
 }
 
 fn Session.undo(edit self, turn: Int) -> List<Text> {
-  if @past.is_empty() {
-    return ["Nothing has been danced on this train, so there's nothing to undo."]
-  }
-
-  if not 1 <= turn <= @past.size {
-    return ["Turn {turn} hasn't been danced. The latest was turn {@past.size}."]
-  }
+  if @past.is_empty() { fail Refusal.nothing_to_undo }
+  if not 1 <= turn <= @past.size { fail Refusal.not_danced(turn, @past.size) }
 
   @game = @past[turn - 1].before.with_skill(@game.skill)
   @past.truncate(turn - 1)
@@ -198,7 +195,7 @@ fn Session.undo(edit self, turn: Int) -> List<Text> {
 }
 
 fn Session.review(self) -> List<Text> {
-  if @game.position.ending() is none { return ["A review has to wait until the dance is over."] }
+  if @game.position.ending() is none { fail Refusal.too_soon_to_review }
   lesson.findings(review.of_dance(@past.map(danced => danced.exchange), @game.position))
 }
 
@@ -211,7 +208,7 @@ fn Session.dance(edit self, steps: [Step]) -> List<Text> {
     [] => return []
     [step] => @game.follow(step)
     [first, second] if first != second => @game.lead(Offer { first, second })
-    else => return ["An offer is two different steps, and a choice is one."]
+    else => fail Refusal.neither_offer_nor_choice
   }
 
   @past.push(Danced { before, exchange })
