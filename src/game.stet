@@ -36,6 +36,9 @@ pub fn Game.with_skill(take self, skill: Skill) -> Game {
   claim result.skill == skill and result.position == @position and result.plan == @plan
   claim result.partners_offer() == @partners_offer()
 
+  // Before the first offer, it's the same as having started with that partner.
+  claim if @plan is none and @position.leader() is :you { result == Game(@position, skill) }
+
   Game { ..self, skill }
 }
 

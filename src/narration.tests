@@ -228,3 +228,13 @@ test "every dance ends with its last position and the right verdict" {
   expect lines.size == 7 and lines[6].ends_with(verdict)
   expect prompt(game) == "Type review, undo, again, why or quit."
 }
+
+test "the station says who has gained ground" {
+  (sketch, verdict) = each(
+    ("..... ..YP. .....", "You win!"),
+    ("..... .YP.. .....", "Your partner wins."),
+    ("..P.. ..Y.. .....", "It's a draw."),
+  )
+
+  expect scene(Game(sketched(sketch, turn: 17), :novice)).join("\n").ends_with(verdict)
+}

@@ -1,11 +1,10 @@
 import ./corridor { Occupant }
-import ./dance { Turn }
 import ./rehearsal { rehearse }
 import ./sketch { sketched }
 import ./view
 
-fn dancing(sketch: Str, turn: Turn = 1) -> Session {
-  Session { train: 0, game: Game(sketched(sketch, turn: turn), :novice) }
+fn dancing(sketch: Str, skill: Skill = :novice) -> Session {
+  Session { train: 0, history: History(Game(sketched(sketch), skill)) }
 }
 
 test "a mistake or a question is answered, and costs no turn" {
@@ -62,9 +61,10 @@ test "each move is told, and followed by the scene that it led to" {
   var session = Session(1, :regular)
   led = session.answer("s b")
   expect led
-    == ["You offer side or back. Your partner takes the side.", ""] + narration.scene(session.game)
+    == ["You offer side or back. Your partner takes the side.", ""]
+      + narration.scene(session.game())
   followed = session.answer("o")
-  expect followed == ["You take the ocho.", ""] + narration.scene(session.game)
+  expect followed == ["You take the ocho.", ""] + narration.scene(session.game())
 }
 
 test "of two offered steps that rank the same, the partner takes the one named first" {
@@ -118,8 +118,8 @@ test "a typed dance is the game's own, and why tells of it on every turn" {
   number = u32(each(0..10))
   var session = Session(number, :novice)
   for game in rehearse(number, :novice)[1..] {
-    _ = session.answer(typed_move(session.game, game))
-    expect session.game == game
+    _ = session.answer(typed_move(session.game(), game))
+    expect session.game() == game
     expect session.answer("why") == why.explain(game)
   }
 }
@@ -129,13 +129,13 @@ test "an undo to any turn brings back the session as it was, apart from the coun
   var session = Session(number, :novice), earlier = List<Session>()
   for game in rehearse(number, :novice)[1..] {
     earlier.push(session)
-    _ = session.answer(typed_move(session.game, game))
+    _ = session.answer(typed_move(session.game(), game))
   }
 
   finished = session
   for index, then in reverse earlier {
     var jumped = copy finished
-    expected = ["You retrace your steps to turn {index + 1}.", ""] + narration.scene(then.game)
+    expected = ["You retrace your steps to turn {index + 1}.", ""] + narration.scene(then.game())
     expect jumped.answer("undo {index + 1}") == expected
     expect session.answer("undo") == expected
     expect jumped == Session { ..then, aids: [:undo] }
@@ -148,7 +148,7 @@ test "on any turn, partner changes the skill and nothing else, and an undo leave
   var session = Session(number, first)
   games = rehearse(number, first)
   for index, game in games {
-    if index > 0 { _ = session.answer(typed_move(session.game, game)) }
+    if index > 0 { _ = session.answer(typed_move(session.game(), game)) }
     for skill in Skill.all {
       var changed = copy session
       _ = changed.answer("partner {skill}")
@@ -156,11 +156,13 @@ test "on any turn, partner changes the skill and nothing else, and an undo leave
       expect changed.prompt() == session.prompt()
       expect changed.answer("look") == session.answer("look")
       expect changed.answer("why") == session.answer("why")
-      expect changed == Session { ..session, game: game.with_skill(skill) }
+      expect changed.game() == game.with_skill(skill)
+      expect changed.history.past == session.history.past
+      expect changed == Session { ..session, history: changed.history }
 
       for earlier in reverse games[..index] {
         _ = changed.answer("undo")
-        expect changed.game == earlier.with_skill(skill)
+        expect changed.game() == earlier.with_skill(skill)
       }
     }
   }
@@ -173,16 +175,6 @@ test "a forfeit says what was left, and who wins" {
   ]
 }
 
-test "the station says who has gained ground" {
-  (sketch, verdict) = each(
-    ("..... ..YP. .....", "You win!"),
-    ("..... .YP.. .....", "Your partner wins."),
-    ("..P.. ..Y.. .....", "It's a draw."),
-  )
-
-  expect dancing(sketch, turn: 17).opening().join("\n").ends_with(verdict)
-}
-
 test "whatever is typed, the answer fits in 80 columns" (train: u32, lines: List<(Step?, Step)>) {
   var session = Session(train, :novice)
   for (first, second) in lines {
@@ -193,7 +185,7 @@ test "whatever is typed, the answer fits in 80 columns" (train: u32, lines: List
 
 test "again boards the next train, with the same partner" {
   skill = each(Skill.all)
-  var session = Session { train: 0, game: Game(sketched(".nn.. .YPc. ....."), skill) }
+  var session = dancing(".nn.. .YPc. .....", skill)
   expect session.answer("again")[0] == "Train 1, with a {skill} for a partner."
   expect session == Session(1, skill)
 }
