@@ -22,6 +22,8 @@ pub fn hint(given: Hint) -> List<Text> {
     + ["Outlook: {given.outlook}. Advice: {given.advice}."]
 }
 
+pub fn retraced_to(turn: Int) -> Text { "You retrace your steps to turn {turn}." }
+
 fn describe(slip: Slip) -> Text {
   change = "{slip.decision} turned a {slip.from} into a {slip.to}"
   match slip.blame {

@@ -3,8 +3,18 @@ import ./corridor { Passenger }
 import ./couple { Step }
 import ./dance { Dance, Ending }
 import ./game { Game }
-import ./partner { Exchange }
+import ./partner { Exchange, Skill }
 import ./view
+
+pub const farewell = "Thank you for the dance."
+
+pub fn boarding(train: u32, skill: Skill) -> Text { "Train {train}, with a {skill} for a partner." }
+
+pub fn present_skill(skill: Skill) -> Text { "Your partner is a {skill}." }
+
+pub fn skill_change(from: Skill, to: Skill) -> Text {
+  if from == to { "Your partner is already a {to}." } else { "Your partner now dances as a {to}." }
+}
 
 fn reaction(passenger: Passenger) -> Str {
   match passenger {

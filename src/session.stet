@@ -1,4 +1,4 @@
-// Answers each line that the player types. It uses no ports.
+// Carries out each line that the player types. Other modules word the answers. It uses no ports.
 import ./command { Command }
 import ./deal
 import ./game { Game }
@@ -29,7 +29,7 @@ pub fn Session.new(train: u32, skill: Skill) -> Session {
 fn Session.game(self) -> read Game { @history.game }
 
 pub fn Session.opening(self) -> List<Text> {
-  ["Train {@train}, with a {@game().skill} for a partner.", ""] + @scene()
+  [narration.boarding(@train, @game().skill), ""] + @scene()
 }
 
 fn Session.scene(self) -> List<Text> {
@@ -82,7 +82,7 @@ fn Session.obey(edit self, typed: Command) -> List<Text> {
     :steps(steps) => @dance(steps)
     :imagine(steps) => lesson.imagine(@game(), steps)
     :undo(turn) => @undo(turn)
-    :partner(none) => ["Your partner is a {@game().skill}."]
+    :partner(none) => [narration.present_skill(@game().skill)]
     :partner(some(skill)) => @change_partner(skill)
     :keyword(:why) => why.explain(@game())
     :keyword(:hint) => @hint()
@@ -92,7 +92,7 @@ fn Session.obey(edit self, typed: Command) -> List<Text> {
     :keyword(:help) => help.rules.lines().map(rule => copy rule)
     :keyword(:quit) => {
       @has_quit = true
-      ["Thank you for the dance."]
+      [narration.farewell]
     }
   }
 }
@@ -104,9 +104,9 @@ fn Session.board_next_train(edit self) -> List<Text> {
 }
 
 fn Session.change_partner(edit self, skill: Skill) -> List<Text> {
-  if skill == @game().skill { return ["Your partner is already a {skill}."] }
+  previous = @game().skill
   @history.set_skill(skill)
-  ["Your partner now dances as a {skill}."]
+  [narration.skill_change(previous, skill)]
 }
 
 fn Session.hint(edit self) -> List<Text> {
@@ -118,7 +118,7 @@ fn Session.hint(edit self) -> List<Text> {
 fn Session.undo(edit self, turn: Int?) -> List<Text> {
   @history.undo(turn)
   @aids.push(:undo)
-  ["You retrace your steps to turn {@game().position.turn}.", ""] + @scene()
+  [lesson.retraced_to(@game().position.turn), ""] + @scene()
 }
 
 fn Session.review(self) -> List<Text> {
