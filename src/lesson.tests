@@ -4,16 +4,9 @@ import ./partner { Skill }
 import ./rehearsal { rehearse }
 import ./session { Session }
 import ./sketch { sketched }
+import ./typing { after_typing, losing_moves }
 
-// Train 1 with a regular, once these lines have been typed.
-fn after_typing(lines: [Str]) -> Session {
-  var session = Session(1, :regular)
-  for line in lines { _ = session.answer(line) }
-  session
-}
-
-// The player forfeits on turn 5.
-fn lost_dance() -> Session { after_typing(["giro back", "side", "giro ocho", "side"]) }
+fn lost_dance() -> Session { after_typing(losing_moves) }
 
 test "a hint on your lead gives the outlook after each legal step, and advises two" {
   var session = Session(1, :regular)
@@ -112,7 +105,7 @@ test "an undo brings back the partner's offer and why, even after the ending" {
 }
 
 test "an undo to a turn that hasn't been danced is refused" {
-  var session = after_typing(["giro back", "side", "giro ocho", "side", "undo", "undo"])
+  var session = after_typing(losing_moves + ["undo", "undo"])
   before = session
   for turn in [3, 0, 17] {
     expect session.answer("undo {turn}")
@@ -145,12 +138,12 @@ test "the verdict counts the hints and undos that weren't refused, until the nex
   var session = lost_dance()
   verdict = session.answer("look")
   expect not verdict.join(" ").contains("Helped")
-  for line in "{typed}; giro back; side; giro ocho".split(';') {
+  for line in typed.split(';').list() + losing_moves[..3] {
     expect not session.answer(line).join(" ").contains("Helped")
   }
 
   helped = verdict + ["Helped by {help}."]
-  expect session.answer("side").last_items(helped.size) == helped
+  expect session.answer(losing_moves[3]).last_items(helped.size) == helped
   expect session.answer("look") == helped
   _ = session.answer("again")
   expect session == Session(2, :regular)
@@ -167,9 +160,7 @@ test "a review lists each slip in order, and leaves out undone turns" {
   var session = lost_dance()
   expect session.answer("review") == expected
   expect session == lost_dance()
-  for line in [
-    "undo 1", "ocho pivot", "pivot", "undo 1", "giro back", "side", "giro ocho", "side",
-  ] {
+  for line in ["undo 1", "ocho pivot", "pivot", "undo 1"] + losing_moves {
     _ = session.answer(line)
   }
 
@@ -238,16 +229,16 @@ test "try tells of a bend and an ending" {
 }
 
 test "try says which step can't be danced, on which turn, and why" {
-  (moves, line, reason) = each(
-    ("", "try giro walk", "walk on turn 2: it isn't legal there"),
-    ("", "try run giro", "run on turn 1: it isn't legal there"),
-    ("", "try ocho ocho", "ocho on turn 2: your partner has forfeited by then"),
-    ("giro back", "try pivot", "pivot on turn 2: it's legal, but wasn't offered"),
-    ("giro back", "try walk", "walk on turn 2: it isn't legal there"),
-    ("g b; s; g o; s", "try side", "side on turn 5: you have forfeited by then"),
+  (turns_danced, line, reason) = each(
+    (0, "try giro walk", "walk on turn 2: it isn't legal there"),
+    (0, "try run giro", "run on turn 1: it isn't legal there"),
+    (0, "try ocho ocho", "ocho on turn 2: your partner has forfeited by then"),
+    (1, "try pivot", "pivot on turn 2: it's legal, but wasn't offered"),
+    (1, "try walk", "walk on turn 2: it isn't legal there"),
+    (4, "try side", "side on turn 5: you have forfeited by then"),
   )
 
-  var session = after_typing(moves.split(';').list())
+  var session = after_typing(losing_moves[..turns_danced])
   before = session
   expect session.answer(line) == ["You can't try the {reason}."]
   expect session == before

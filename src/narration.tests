@@ -1,6 +1,6 @@
 // These tests read the screen as a player would, and compare it with the game behind it.
-import ./corridor { Crowd, Direction, Occupant, Square, Windows }
-import ./couple { Couple, Foot, Offer, Step }
+import ./corridor { Windows }
+import ./couple { Foot, Offer, Step }
 import ./dance { Bends, Turn }
 import ./rehearsal { rehearse }
 import ./sketch { sketch_of, sketched }
@@ -20,29 +20,12 @@ fn read_bends(line: Str, turn: Int) -> Bends {
 // Works out the position from the top of a scene, and from nothing else.
 fn read_position(lines: [Text]) -> Dance {
   turn = lines[0].words().get(1)?.to_int() else panic("the heading has the turn")
-  var crowd = Crowd.new(), dancers = Map<Char, Square>()
-  for row in 0..3 {
-    for column in 0..19 {
-      square = Square { column, row }
-      symbol = Char(lines[2 + row][9 + 3 * column])
-      match Occupant.all.first_where(occupant => occupant.symbol == symbol) {
-        some(occupant) => crowd.place(square, occupant)
-        none => dancers[symbol] = square
-      }
-    }
-  }
-
-  your_square = dancers.get('Y') else panic("the plan has no Y")
-  your_facing = Direction.all.first_where(way => dancers.get('P') == your_square.toward(way))
-    else panic("the plan has no P beside Y")
+  rows =
+    lines[2..5].map(line => List.filled_by(19, column => "{Char(line[9 + 3 * column])}").join(""))
   your_foot = Foot.all.first_where(foot => lines[7].contains("Your {foot} foot is free"))
     else panic("the scene names no foot")
-  Dance(
-    crowd,
-    Couple { your_square, your_facing, your_foot },
-    read_bends(lines[6], turn),
-    Turn(turn),
-  )
+  drawn = sketched(rows.join(" "), your_foot, left: 0)
+  Dance(drawn.crowd, drawn.couple, read_bends(lines[6], turn), Turn(turn))
 }
 
 test "the screen shows all that the partner knows, including every bend to come" {

@@ -1,6 +1,7 @@
 import ./corridor { Occupant }
 import ./rehearsal { rehearse }
 import ./sketch { sketched }
+import ./typing { after_typing, losing_moves }
 import ./view
 
 fn dancing(sketch: Str, skill: Skill = :novice) -> Session {
@@ -25,8 +26,7 @@ test "a mistake or a question is answered, and costs no turn" {
 }
 
 test "on your partner's lead too, a mistake costs no turn" {
-  var session = Session(1, :regular)
-  _ = session.answer("side back")
+  var session = after_typing(["side back"])
   expect session.prompt() == "Choose giro or ocho. (Or ask why.)"
   before = session
   (line, reply) = each(
@@ -96,8 +96,7 @@ test "a comma counts as a space, except on a line about the partner" {
 }
 
 test "neither choice is a surprise if a bend brings both to the same place" {
-  var session = Session(1, :regular)
-  for line in ["side back", "ocho", "walk giro"] { _ = session.answer(line) }
+  var session = after_typing(["side back", "ocho", "walk giro"])
   expect session.prompt() == "Choose side or back. (Or ask why.)"
   step = each("side", "back")
   expect session.answer(step)[0] == "You take the {step}."
@@ -191,8 +190,7 @@ test "again boards the next train, with the same partner" {
 }
 
 test "after the highest train comes train 0" {
-  var session = Session(4294967295, :regular)
-  _ = session.answer("side back")
+  var session = after_typing(["side back"], train: 4294967295)
   expect session.answer("giro").any(line => line.starts_with("You forfeit"))
   expect session.answer("again")[0] == "Train 0, with a regular for a partner."
 }

@@ -1,13 +1,7 @@
 // These tests change partners as a player would, by typing and reading.
 import ./partner { Skill }
 import ./session { Session }
-
-// Train 1, once these lines have been typed.
-fn after_typing(skill: Skill, lines: [Str]) -> Session {
-  var session = Session(1, skill)
-  for line in lines { _ = session.answer(line) }
-  session
-}
+import ./typing { after_typing, losing_moves }
 
 // The step that the partner takes from this offer, and then the two that it offers.
 fn respond(edit session: Session, offer: Str) -> Text {
@@ -19,9 +13,6 @@ fn foreseen_turns(edit session: Session) -> List<Int> {
   session.answer("why")
     .filter_map(line => (try line.trim().strip_prefix("turn ")).cut(':').0.to_int())
 }
-
-// Against a regular, the player forfeits on turn 5.
-const losing_moves: List<Str> = ["giro back", "side", "giro ocho", "side"]
 
 test "asking for the skill, or naming the present one, changes nothing" {
   var session = Session(1, :regular)
@@ -43,12 +34,12 @@ test "a regular who becomes a novice chooses, offers and explains as one" {
 
 test "a change before the first offer is the same as starting with that partner" {
   skill = each(Skill.all)
-  expect after_typing(each(Skill.all), ["hint", "partner {each(Skill.all)}", "partner {skill}"])
-    == after_typing(skill, ["hint"])
+  expect after_typing(["hint", "partner {each(Skill.all)}", "partner {skill}"], each(Skill.all))
+    == after_typing(["hint"], skill)
 }
 
 test "a novice who becomes a maestro in mid-dance looks ten turns ahead" {
-  var unchanged = after_typing(:novice, ["giro back", "ocho"])
+  var unchanged = after_typing(["giro back", "ocho"], :novice)
   var session = copy unchanged
   expect session.answer("partner maestro") == ["Your partner now dances as a maestro."]
   expect respond(edit session, "walk ocho") == "ocho. Choose side or ocho."
@@ -57,14 +48,14 @@ test "a novice who becomes a maestro in mid-dance looks ten turns ahead" {
 }
 
 test "the latest of several changes is the one that counts" {
-  var session = after_typing(:regular, ["giro back", "giro", "partner maestro", "partner novice"])
+  var session = after_typing(["giro back", "giro", "partner maestro", "partner novice"])
   expect respond(edit session, "giro ocho") == "ocho. Choose walk or run."
-  var unchanged = after_typing(:regular, ["giro back", "giro"])
+  var unchanged = after_typing(["giro back", "giro"])
   expect respond(edit unchanged, "giro ocho") == "giro. Choose side or pivot."
 }
 
 test "a change on the partner's lead leaves its offer, the hint and why, until your next offer" {
-  var session = after_typing(:regular, ["giro back"])
+  var session = after_typing(["giro back"])
   (hint, why) = (session.answer("hint"), session.answer("why"))
   _ = session.answer("partner novice")
   expect session.prompt() == "Choose side or giro. (Or ask why.)"
@@ -94,7 +85,7 @@ test "anything but one whole skill after partner is refused" {
 }
 
 test "a change isn't help, and lasts to the next train" {
-  var session = after_typing(:novice, ["partner regular"] + losing_moves[..3])
+  var session = after_typing(["partner regular"] + losing_moves[..3], :novice)
   expect session.answer(losing_moves[3]).last()
     == "You forfeit, and are towed off to admire the scenery. Your partner wins."
   expect session.answer("partner maestro") == ["Your partner now dances as a maestro."]
@@ -103,22 +94,21 @@ test "a change isn't help, and lasts to the next train" {
 }
 
 test "an undo leaves the skill as it is" {
-  var session = after_typing(:regular, losing_moves + ["partner novice", "undo 1"])
+  var session = after_typing(losing_moves + ["partner novice", "undo 1"])
   expect session.answer("partner") == ["Your partner is a novice."]
   expect respond(edit session, "giro back") == "back. Choose pivot or ocho."
 }
 
 test "an undo to the partner's lead is as if the skill had been changed there" {
-  var undone = after_typing(:regular, losing_moves + ["partner novice", "undo 2"])
-  var direct = after_typing(:regular, ["giro back", "partner novice"])
+  var undone = after_typing(losing_moves + ["partner novice", "undo 2"])
+  var direct = after_typing(["giro back", "partner novice"])
   for line in ["look", "why", "giro", "why", "giro ocho", "why"] {
     expect undone.answer(line) == direct.answer(line)
   }
 }
 
 test "an undo brings back an offer and a why of the old skill, until you offer again" {
-  var session = Session(3, :novice)
-  for line in ["back giro", "partner maestro", "pivot", "undo"] { _ = session.answer(line) }
+  var session = after_typing(["back giro", "partner maestro", "pivot", "undo"], :novice, train: 3)
   expect session.prompt() == "Choose back or pivot. (Or ask why.)"
   expect foreseen_turns(edit session) == [1, 2]
 
