@@ -6,7 +6,7 @@ fn your_score(position: Dance, step: Step, depth: Size) -> Int {
 }
 
 test "a hint agrees with sorting the steps by a plain search" {
-  for game in rehearse(u32(each(0..40)), :novice) {
+  for game in rehearse(u32(each(0..40)), :novice).games {
     position = game.position
     if position.turn < 9 or position.ending() is not none { continue }
     steps = Step.all.filter(step => game.partners_offer()?.has(step) else position.is_legal(step))
@@ -56,7 +56,7 @@ fn worst_result(edit solver: Solver, position: Dance) -> Int {
 }
 
 test "the outlook is the worst that following every hint can bring, against any partner" {
-  game = rehearse(u32(each(0..40)), :novice).get(10) else return
+  game = rehearse(u32(each(0..40)), :novice).games.get(10) else return
   var solver = Solver()
   expect worst_result(edit solver, game.position) == solver.outlook(game.position).worth
 }

@@ -1,7 +1,7 @@
 // These tests take lessons as a player would, by typing and reading.
 import ./help
 import ./partner { Skill }
-import ./rehearsal { rehearse }
+import ./rehearsal { Rehearsal, rehearse }
 import ./session { Session }
 import ./sketch { sketched }
 import ./typing { after_typing, losing_moves }
@@ -251,15 +251,6 @@ test "try is refused without steps, or with anything else" {
   expect session == Session(1, :regular)
 }
 
-// The steps that lead through these games.
-fn steps_between(games: [Game]) -> List<Step> {
-  List.filled_by(games.size - 1, index => {
-    position = games[index].position
-    position.legal_steps().first_where(step => position.after(step) == games[index + 1].position)
-      else panic("a step was danced")
-  })
-}
-
 // The lines that should tell of a turn that was really danced.
 fn expected_turn(before: Dance, step: Step, after: Dance) -> List<Text> {
   leads = if before.turn % 2 == 1 { "you lead" } else { "your partner leads" }
@@ -293,8 +284,8 @@ fn expected_scene(end: Dance) -> List<Text> {
 }
 
 test "from any turn of a dance to any later one, try shows what really happened" {
-  games = rehearse(u32(each(0..40)), :novice)
-  steps = steps_between(games)
+  Rehearsal { games, exchanges } = rehearse(u32(each(0..40)), :novice)
+  steps = exchanges.map(exchange => exchange.taken)
   for from in 0..steps.size {
     var turns = List<Text>()
     for last in from..steps.size {

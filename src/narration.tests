@@ -29,7 +29,7 @@ fn read_position(lines: [Text]) -> Dance {
 }
 
 test "the screen shows all that the partner knows, including every bend to come" {
-  for game in rehearse(u32(each(0..40)), :novice) {
+  for game in rehearse(u32(each(0..40)), :novice).games {
     position = game.position
     if position.ending() is not none { continue }
     seen = read_position(scene(game))
@@ -39,7 +39,7 @@ test "the screen shows all that the partner knows, including every bend to come"
 }
 
 test "the screen says who leads, who's ahead, and which side is free" {
-  for game in rehearse(u32(each(0..40)), :novice) {
+  for game in rehearse(u32(each(0..40)), :novice).games {
     position = game.position
     if position.ending() is not none { continue }
     lines = scene(game)
@@ -112,7 +112,7 @@ fn expected_card(position: Dance, step: Step) -> List<Text> {
 }
 
 test "each step that you could name has a true picture, and is in the prompt" {
-  for game in rehearse(u32(each(0..40)), :novice) {
+  for game in rehearse(u32(each(0..40)), :novice).games {
     position = game.position
     if position.ending() is not none { continue }
     steps = Step.all.filter(step => game.partners_offer()?.has(step) else position.is_legal(step))
@@ -183,7 +183,7 @@ test "a nudge is told with who moved, and which way they really went" {
 }
 
 test "every dance ends with its last position and the right verdict" {
-  game = rehearse(u32(each(0..40)), :novice).last() else panic("a dance has an end")
+  game = rehearse(u32(each(0..40)), :novice).games.last() else panic("a dance has an end")
   position = game.position
   ground = position.ground(:you)
   left = position.legal_steps()

@@ -19,7 +19,7 @@ test "a finished dance's outlook is its result" {
 
 test "the outlook is what the partner's search finds, if that goes on to the station" {
   var solver = Solver()
-  for game in rehearse(u32(each(0..40)), :novice) {
+  for game in rehearse(u32(each(0..40)), :novice).games {
     position = game.position
     if position.turn < 8 { continue }
     for_leader = search.score(position, 17 - position.turn).sign()

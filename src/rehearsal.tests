@@ -23,21 +23,26 @@ pub fn play_well(edit game: Game, depth: Size) -> Exchange {
   }
 }
 
-// The game before each turn of one dance, and at its end. A player who only stumbled would soon
-// forfeit, so this one mostly plays well, and often reaches the station.
-pub fn rehearse(number: u32, skill: Skill) -> List<Game> {
+// One whole dance. `games` has the game before each of the exchanges, and then the one at the end.
+pub data Rehearsal { games: List<Game>, exchanges: List<Exchange> }
+
+// A player who only stumbled would soon forfeit, so this one mostly plays well, and often reaches
+// the station.
+pub fn rehearse(number: u32, skill: Skill) -> Rehearsal {
   var game = Game(deal.train(number), skill), rng = random.new(number)
-  var games: List<Game> = [game]
+  var rehearsal = Rehearsal { games: [game], exchanges: [] }
   while game.position.ending() is none {
-    _ = if rng.chance(0.2) { stumble(edit game, edit rng) } else { play_well(edit game, 2) }
-    games.push(game)
+    exchange = if rng.chance(0.2) { stumble(edit game, edit rng) } else { play_well(edit game, 2) }
+    rehearsal.exchanges.push(exchange)
+    rehearsal.games.push(game)
   }
 
-  games
+  rehearsal
 }
 
 test "rehearsals reach every kind of ending" {
-  endings = List.filled_by(40, number => rehearse(u32(number), :novice).last()?.position.ending())
+  endings =
+    List.filled_by(40, number => rehearse(u32(number), :novice).games.last()?.position.ending())
   expect endings.has(:forfeit(:you)) and endings.has(:forfeit(:partner))
   expect endings.has(:station(:you)) and endings.has(:station(:partner))
   expect endings.has(:station(none))

@@ -9,7 +9,7 @@ fn plain_worth(position: Dance) -> Int {
 
 test "a review agrees with a plain search, and with the hints that were on offer at the time" {
   number = u32(each(0..40))
-  var game = copy rehearse(number, :novice).get(8) else return
+  var game = copy rehearse(number, :novice).games.get(8) else return
   var rng = random.new(number), exchanges = List<Exchange>()
   var expected = List<(Int, Decision, Blame, Int, Int)>()
   start = plain_worth(game.position)

@@ -1,5 +1,6 @@
 import ./corridor { Occupant }
-import ./rehearsal { rehearse }
+import ./partner { Exchange }
+import ./rehearsal { Rehearsal, rehearse }
 import ./sketch { sketched }
 import ./typing { after_typing, losing_moves }
 import ./view
@@ -103,21 +104,17 @@ test "neither choice is a surprise if a bend brings both to the same place" {
   expect not session.answer("why").any(line => line.contains("surprise"))
 }
 
-// What the player types to get from one game of a rehearsal to the next.
-fn typed_move(game: Game, next: Game) -> Text {
-  plan = next.plan else panic("the player has led")
-  match game.partners_offer() {
-    some(offer) if game.position.after(offer.first) == next.position => "{offer.first}"
-    some(offer) => "{offer.second}"
-    none => "{plan.chose.exchanges[0].offer}"
-  }
+// What the player types for this turn.
+fn typed_move(exchange: Exchange) -> Text {
+  if exchange.before.leader() is :you { "{exchange.offer}" } else { "{exchange.taken}" }
 }
 
 test "a typed dance is the game's own, and why tells of it on every turn" {
   number = u32(each(0..10))
   var session = Session(number, :novice)
-  for game in rehearse(number, :novice)[1..] {
-    _ = session.answer(typed_move(session.game(), game))
+  Rehearsal { games, exchanges } = rehearse(number, :novice)
+  for index, game in games[1..] {
+    _ = session.answer(typed_move(exchanges[index]))
     expect session.game() == game
     expect session.answer("why") == why.explain(game)
   }
@@ -126,9 +123,9 @@ test "a typed dance is the game's own, and why tells of it on every turn" {
 test "an undo to any turn brings back the session as it was, apart from the count of help" {
   number = u32(each(0..10))
   var session = Session(number, :novice), earlier = List<Session>()
-  for game in rehearse(number, :novice)[1..] {
+  for exchange in rehearse(number, :novice).exchanges {
     earlier.push(session)
-    _ = session.answer(typed_move(session.game(), game))
+    _ = session.answer(typed_move(exchange))
   }
 
   finished = session
@@ -145,9 +142,9 @@ test "an undo to any turn brings back the session as it was, apart from the coun
 test "on any turn, partner changes the skill and nothing else, and an undo leaves it" {
   (number, first) = (u32(each(0..4)), each(Skill.all))
   var session = Session(number, first)
-  games = rehearse(number, first)
+  Rehearsal { games, exchanges } = rehearse(number, first)
   for index, game in games {
-    if index > 0 { _ = session.answer(typed_move(session.game(), game)) }
+    if index > 0 { _ = session.answer(typed_move(exchanges[index - 1])) }
     for skill in Skill.all {
       var changed = copy session
       _ = changed.answer("partner {skill}")

@@ -97,7 +97,7 @@ fn expected_outcome(end: Dance) -> Text {
 fn squeezed(lines: [Text]) -> List<Text> { lines.map(line => line.words().list().join(" ")) }
 
 test "whenever it's asked, why tells the whole plan behind the partner's last moves" {
-  games = rehearse(u32(each(0..20)), each(Skill.novice, Skill.regular))
+  games = rehearse(u32(each(0..20)), each(Skill.novice, Skill.regular)).games
   for turns_danced in 1..games.size {
     // The partner last thought on the player's latest lead.
     turn = turns_danced - (turns_danced + 1) % 2
