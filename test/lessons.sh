@@ -1,14 +1,9 @@
 #!/bin/sh
 # Times the lessons in the built program, $PROGRAM. Each answer may take two seconds.
 set -eu
+. "$(dirname "$0")/moves.sh"
 
-# Tries every offer and every choice in turn. A wrong one costs nothing, so this ends any dance.
-for round in $(seq 16); do
-  for first in w r s b p g o; do
-    for second in '' w r s b p g o; do echo "$first $second"; done
-  done
-done > moves
-echo review >> moves
+{ every_move; echo review; } > moves
 
 # These are among the slowest trains to search.
 for train in 23 633 3562 4092 66900 80273 88162; do

@@ -1,14 +1,9 @@
 #!/bin/sh
 # Plays whole dances against the built program, $PROGRAM.
 set -eu
+. "$(dirname "$0")/moves.sh"
 
-# Tries every offer and every choice in turn. A wrong one costs nothing, so this ends any dance.
-for round in $(seq 16); do
-  for first in w r s b p g o; do
-    for second in '' w r s b p g o; do echo "$first $second"; done
-    echo why
-  done
-done > moves
+every_move why > moves
 
 for partner in novice regular maestro; do
   "$PROGRAM" --train 3 --partner "$partner" < moves > first
