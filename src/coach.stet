@@ -3,6 +3,7 @@ import ./couple { Offer, Step }
 import ./dance { Dance }
 import ./outlook { Outlook, Solver }
 import ./partner { Exchange, Line, Skill }
+import ./rating { Rating }
 import ./search
 
 // What the player can expect if this step happens. The score is a regular's, from the player's
@@ -74,31 +75,15 @@ pub spec fn is_right(hint: Hint, position: Dance, offered: Offer?) -> Bool {
 fn prospect(edit solver: Solver, position: Dance, step: Step) -> Prospect {
   require position.can_dance(step)
   claim result.step == step and result.outlook == outlook.perfect(position.after(step))
-  claim result.rank() == described_rank(position, step)
+  claim result.rating().rank() == described_rank(position, step)
 
   for_leader = search.score_step(position, step, Skill.regular.depth)
   score = if position.leader() is :you { for_leader } else { -for_leader }
   Prospect { step, outlook: solver.outlook(position.after(step)), score }
 }
 
-// The higher that a step ranks, the better it is for the player.
-fn Prospect.rank(self) -> (Int, Int, Int) { (@outlook.worth, @score, -Int(@step)) }
-
-// The two that rank highest, with the better one first.
-fn two_best(prospects: [Prospect]) -> (Prospect, Prospect) {
-  require prospects.size >= 2, prospects[0].step != prospects[1].step
-  claim prospects.has(result.0) and prospects.has(result.1) and result.0.step != result.1.step
-  claim result.1.rank() < result.0.rank()
-  claim every entry in prospects {
-    if entry.step != result.0.step and entry.step != result.1.step {
-      entry.rank() < result.1.rank()
-    }
-  }
-
-  best = prospects.max_by(entry => entry.rank()) else panic("there's a legal step")
-  others = prospects.filter(entry => entry.step != best.step)
-  lesser = others.max_by(entry => entry.rank()) else panic("there's a second legal step")
-  (best, lesser)
+fn Prospect.rating(self) -> Rating {
+  Rating { step: @step, worth: @outlook.worth, tiebreak: @score }
 }
 
 pub fn hint_for_offer(edit solver: Solver, position: Dance) -> Hint {
@@ -106,20 +91,32 @@ pub fn hint_for_offer(edit solver: Solver, position: Dance) -> Hint {
   claim is_right(result, position, none)
 
   steps = position.legal_steps()
+  prove steps.size >= 2 and steps[0] != steps[1]
   var prospects = List<Prospect>()
   for index, step in steps {
     invariant prospects.size == index
     invariant every i in 0..index {
       prospects[i].step == steps[i]
         and prospects[i].outlook == outlook.perfect(position.after(steps[i]))
-        and prospects[i].rank() == described_rank(position, steps[i])
+        and prospects[i].rating().rank() == described_rank(position, steps[i])
     }
 
     prospects.push(prospect(edit solver, position, step))
   }
 
-  (best, lesser) = two_best(prospects)
-  offer = Offer { first: best.step, second: lesser.step }.in_usual_order()
+  ratings = prospects.map(entry => entry.rating())
+  prove ratings.size == steps.size and steps.size >= 2
+  prove every i in 0..steps.size {
+    ratings[i].step == steps[i] and ratings[i].rank() == described_rank(position, steps[i])
+  }
+
+  prove every rated in ratings {
+    position.is_legal(rated.step) and rated.rank() == described_rank(position, rated.step)
+  }
+
+  picked = rating.two_best(ratings)
+  offer = picked.offer()
+  spec (best, lesser) = (picked.best, picked.lesser)
   prove position.is_legal(best.step) and best.rank() == described_rank(position, best.step)
   prove position.is_legal(lesser.step) and lesser.rank() == described_rank(position, lesser.step)
   prove every i in 0..steps.size {
@@ -127,7 +124,7 @@ pub fn hint_for_offer(edit solver: Solver, position: Dance) -> Hint {
   }
 
   proof best_offer_keeps_outlook(position, offer)
-  Hint { prospects, outlook: lesser.outlook, advice: :offer(offer) }
+  Hint { prospects, outlook: solver.outlook_of_offer(position, offer), advice: :offer(offer) }
 }
 
 pub fn hint_for_choice(edit solver: Solver, position: Dance, offer: Offer) -> Hint {
@@ -137,7 +134,7 @@ pub fn hint_for_choice(edit solver: Solver, position: Dance, offer: Offer) -> Hi
   listed = offer.in_usual_order()
   first = prospect(edit solver, position, listed.first)
   second = prospect(edit solver, position, listed.second)
-  best = if first.rank() > second.rank() { first } else { second }
+  best = if first.rating().rank() > second.rating().rank() { first } else { second }
   Hint { prospects: [first, second], outlook: best.outlook, advice: :choice(best.step) }
 }
 

@@ -1,6 +1,7 @@
 // The computer's decisions. It's given the position and nothing else, and it uses no chance.
 import ./couple { Offer, Step }
 import ./dance { Dance }
+import ./rating { Rating }
 import ./search
 
 // `depth` is how many turns the partner looks ahead, counting the one in which it chooses.
@@ -70,40 +71,28 @@ pub spec fn is_foreseen(line: Line, depth: Size) -> Bool {
 // `skill` is the one that it thought with, which may have been changed since.
 pub data Plan { skill: Skill, chose: Line, declined: Line }
 
-// The higher that a step ranks, the better it is for the leader. Of two that come to the same in
-// the end, the better is the one that gains ground sooner.
-type Rank = (Int, Int)
-
-fn rank(position: Dance, step: Step, depth: Size) -> Rank {
+// Rates a step for the leader. Of two that come to the same in the end, the better is the one that
+// gains ground sooner.
+fn rate(position: Dance, step: Step, depth: Size) -> Rating {
   require position.can_dance(step), depth >= 1
-  claim result.0 == search.score_step(position, step, depth)
+  claim result.step == step and result.worth == search.score_step(position, step, depth)
 
-  (search.score_step(position, step, depth), position.after(step).ground(position.leader()))
+  Rating {
+    step,
+    worth: search.score_step(position, step, depth),
+    tiebreak: position.after(step).ground(position.leader()),
+  }
 }
 
-// The step that's better for the follower.
+// The step that's better for the follower, or the one that's named first if they're rated the same.
 pub fn best_choice(position: Dance, offer: Offer, depth: Size) -> Step {
   require position.allows(offer), depth >= 1
   claim offer.has(result)
   claim search.is_no_better(position, result, offer.other_than(result), depth)
 
-  is_second_better = rank(position, offer.second, depth) < rank(position, offer.first, depth)
+  (first, second) = (rate(position, offer.first, depth), rate(position, offer.second, depth))
+  is_second_better = (second.worth, second.tiebreak) < (first.worth, first.tiebreak)
   if is_second_better { offer.second } else { offer.first }
-}
-
-// The two entries that rank highest, with the better one first.
-fn two_best(ranked: [(Step, Rank)]) -> ((Step, Rank), (Step, Rank)) {
-  require ranked.size >= 2, ranked[0].0 != ranked[1].0
-  claim ranked.has(result.0) and ranked.has(result.1) and result.0.0 != result.1.0
-  claim result.1.1.0 <= result.0.1.0
-  claim every entry in ranked {
-    if entry.0 != result.0.0 { entry.1.0 <= result.1.1.0 }
-  }
-
-  best = ranked.max_by(((_, worth)) => worth) else panic("there's a legal step")
-  others = ranked.filter(((step, _)) => step != best.0)
-  lesser = others.max_by(((_, worth)) => worth) else panic("there's a second legal step")
-  (best, lesser)
 }
 
 // The leader offers the two best steps, and the follower takes the lesser.
@@ -113,24 +102,32 @@ pub fn best_exchange(position: Dance, depth: Size) -> Exchange {
   claim is_best_play(result, depth)
 
   steps = position.legal_steps()
-  ranked = steps.map(step => (step, rank(position, step, depth)))
-  prove every entry in ranked {
-    position.is_legal(entry.0) and entry.1 == rank(position, entry.0, depth)
+  prove steps.size >= 2 and steps[0] != steps[1]
+  ratings = steps.map(step => rate(position, step, depth))
+  prove ratings.size == steps.size
+  prove every i in 0..steps.size {
+    ratings[i].step == steps[i] and ratings[i].worth == search.score_step(position, steps[i], depth)
   }
 
-  ((best, _), (lesser, _)) = two_best(ranked)
+  prove every rated in ratings {
+    position.is_legal(rated.step) and rated.worth == search.score_step(position, rated.step, depth)
+  }
+
+  picked = rating.two_best(ratings)
+  spec best = picked.best.step
+  lesser = picked.lesser.step
+  prove position.is_legal(best) and position.is_legal(lesser)
+  prove search.score_step(position, lesser, depth) <= search.score_step(position, best, depth)
   prove search.is_no_better(position, lesser, best, depth)
-  prove every entry in ranked {
-    if entry.0 != best { search.is_no_better(position, entry.0, lesser, depth) }
+  prove every rated in ratings {
+    if rated.step != best { search.is_no_better(position, rated.step, lesser, depth) }
   }
 
   prove every i in 0..steps.size {
     if steps[i] != best { search.is_no_better(position, steps[i], lesser, depth) }
   }
 
-  // They're offered in the usual order, which doesn't give away the one that the leader hopes for.
-  (first, second) = if Int(best) < Int(lesser) { (best, lesser) } else { (lesser, best) }
-  Exchange(position, Offer { first, second }, lesser)
+  Exchange(position, picked.offer(), lesser)
 }
 
 // Follows the best play of both dancers, for `depth` turns in all or until the dance ends.
