@@ -1,5 +1,5 @@
 // The rules of the dance. A Dance is the whole position, and both dancers can see all of it.
-import ./corridor { Crowd, Windows }
+import ./corridor { Crowd, Direction, Windows }
 import ./couple { Couple, Dancer, Offer, Step }
 import ./jostle { Nudge }
 
@@ -137,9 +137,17 @@ pub fn Dance.after(self, step: Step) -> Dance {
   Dance { crowd, couple, turn: @turn + 1, bends: @bends }
 }
 
-// Whether a bend moves the couple once this step is danced.
-pub fn Dance.sways_after(self, step: Step) -> Bool {
+// `sways_couple` is false if the couple had no room.
+pub data Bend { direction: Direction, sways_couple: Bool }
+
+// What happens in a turn besides its step, in the order that it happens.
+pub data Jostling { nudge: Nudge?, bend: Bend? }
+
+pub fn Dance.jostling(self, step: Step) -> Jostling {
   require @can_dance(step)
 
-  @after(step).couple != @couple.after(step, @leader())
+  nudge = @nudge_by(step)
+  windows = @bend_after(@turn) else return Jostling { nudge, bend: none }
+  sways_couple = @after(step).couple != @couple.after(step, @leader())
+  Jostling { nudge, bend: Bend { direction: windows.direction, sways_couple } }
 }

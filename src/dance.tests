@@ -44,3 +44,13 @@ test "at the station only ground counts, even for a couple that's boxed in" {
   expect sketched("..... .YP.. .....", turn: 17).ending() == :station(:partner)
   expect sketched("..P.. ..Y.. .....", turn: 17).ending() == :station(none)
 }
+
+test "a turn's jostling has its nudge and its bend, and says whether the couple swayed" {
+  expect sketched("..c.. .YP.. .....").jostling(:walk) == Jostling { nudge: none, bend: none }
+
+  // The pivot leaves your partner by the top windows.
+  (windows, sways_couple) = each((Windows.top, false), (Windows.bottom, true))
+  jostling = sketched("..c.. .YP.. .....", bend: windows).jostling(:pivot)
+  expect jostling.nudge?.passenger == :cook
+  expect jostling.bend == Bend { direction: windows.direction, sways_couple }
+}

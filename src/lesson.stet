@@ -45,13 +45,15 @@ fn imagined_turn(before: Dance, step: Step) -> List<Text> {
   var lines: List<Text> = [
     "turn {before.turn}: {leads} the {step}. {view.standing(before.after(step))}",
   ]
-  if before.nudge_by(step) is some(nudge) {
+
+  jostling = before.jostling(step)
+  if jostling.nudge is some(nudge) {
     lines.push("  That nudges the {nudge.passenger} {view.toward(nudge.direction)}.")
   }
 
-  if before.bend_after(before.turn) is some(windows) {
-    effect = if before.sways_after(step) { "you sway" } else { "you have no room to sway" }
-    lines.push("  In the bend, {effect} {view.toward(windows.direction)}.")
+  if jostling.bend is some(bend) {
+    effect = if bend.sways_couple { "you sway" } else { "you have no room to sway" }
+    lines.push("  In the bend, {effect} {view.toward(bend.direction)}.")
   }
 
   lines

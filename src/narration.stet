@@ -35,12 +35,13 @@ pub fn exchange(danced: Exchange) -> List<Text> {
     },
   ]
 
-  if before.nudge_by(danced.taken) is some(nudge) {
+  jostling = before.jostling(danced.taken)
+  if jostling.nudge is some(nudge) {
     lines.push("The {nudge.passenger} {reaction(nudge.passenger)} {view.toward(nudge.direction)}.")
   }
 
-  if before.bend_after(before.turn) is some(windows) {
-    lines.push("A bend! Everyone who has room sways {view.toward(windows.direction)}.")
+  if jostling.bend is some(bend) {
+    lines.push("A bend! Everyone who has room sways {view.toward(bend.direction)}.")
   }
 
   lines

@@ -15,14 +15,14 @@ fn describe(exchange: Exchange) -> List<Text> {
   action = "{offers} {exchange.offer}, {takes} the {exchange.taken}".pad_end(44)
   var lines: List<Text> = ["{turn} {action} {standing(exchange.after())}"]
   indent = " ".repeat(turn.size + 3)
-  if before.nudge_by(exchange.taken) is some(nudge) {
+  jostling = before.jostling(exchange.taken)
+  if jostling.nudge is some(nudge) {
     lines.push("{indent}which nudges the {nudge.passenger} {view.toward(nudge.direction)}")
   }
 
-  if before.bend_after(before.turn) is some(windows) {
-    is_carried = before.sways_after(exchange.taken)
-    effect = if is_carried { "the bend sways us" } else { "we have no room to sway" }
-    lines.push("{indent}and {effect} {view.toward(windows.direction)}")
+  if jostling.bend is some(bend) {
+    effect = if bend.sways_couple { "the bend sways us" } else { "we have no room to sway" }
+    lines.push("{indent}and {effect} {view.toward(bend.direction)}")
   }
 
   lines
