@@ -1,8 +1,9 @@
 // Advises the player. It isn't told the partner's skill or plan, so neither affects the advice.
 import ./couple { Offer, Step }
 import ./dance { Dance }
+import ./exchange { Exchange, Line }
 import ./outlook { Outlook, Solver }
-import ./partner { Exchange, Line, Skill }
+import ./partner { Skill }
 import ./rating { Rating }
 import ./search
 
@@ -163,7 +164,7 @@ pub spec fn hinted_outlook(exchange: Exchange) -> Outlook {
 
 // Following every hint from some turn on never ends worse than the outlook given on that turn.
 pub proof fn hints_keep_their_promise(line: Line, from: Int) {
-  require partner.is_unbroken(line), 0 <= from < line.exchanges.size
+  require line.is_unbroken(), 0 <= from < line.exchanges.size
   require every i in from..line.exchanges.size { follows_hint(line.exchanges[i]) }
   decreases line.exchanges.size - from
   claim if line.end.ending() is some(ending) {

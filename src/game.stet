@@ -2,8 +2,9 @@
 import ./coach { Hint }
 import ./couple { Offer, Step }
 import ./dance { Dance }
+import ./exchange { Exchange }
 import ./outlook { Solver }
-import ./partner { Exchange, Plan, Skill }
+import ./partner { Plan, Skill }
 import ./refusal { Refusal }
 import ./search
 

@@ -1,7 +1,8 @@
 // The game on one train, and the turns that led to it.
 import ./couple { Offer, Step }
+import ./exchange { Exchange }
 import ./game { Game }
-import ./partner { Exchange, Skill }
+import ./partner { Skill }
 import ./refusal { Refusal }
 
 // The whole game is kept, so an undo brings back the partner's plan along with the position.

@@ -2,8 +2,9 @@
 import ./corridor { Passenger }
 import ./couple { Step }
 import ./dance { Dance, Ending }
+import ./exchange { Exchange }
 import ./game { Game }
-import ./partner { Exchange, Skill }
+import ./partner { Skill }
 import ./view
 
 pub const farewell = "Thank you for the dance."

@@ -1,6 +1,7 @@
 // The computer's decisions. It's given the position and nothing else, and it uses no chance.
 import ./couple { Offer, Step }
 import ./dance { Dance }
+import ./exchange { Exchange, Line }
 import ./rating { Rating }
 import ./search
 
@@ -18,34 +19,6 @@ pub table promised_depth(skill: Skill) -> Size {
   :maestro => 10
 }
 
-// One whole turn.
-pub type Exchange {
-  pub readonly before: Dance,
-  pub readonly offer: Offer,
-  pub readonly taken: Step,
-}
-  claim @before.allows(@offer)
-  claim @taken == @offer.first or @taken == @offer.second
-
-pub fn Exchange.new(before: Dance, offer: Offer, taken: Step) -> Exchange {
-  proved require before.allows(offer), offer.has(taken)
-
-  Exchange { before, offer, taken }
-}
-
-pub fn Exchange.after(self) -> Dance { @before.after(@taken) }
-
-// A sequence of turns, each of which starts where the one before it ends.
-pub data Line { exchanges: List<Exchange>, end: Dance }
-
-pub spec fn is_unbroken(line: Line) -> Bool {
-  line.exchanges.size >= 1
-    and (every i in 1..line.exchanges.size {
-      line.exchanges[i].before == line.exchanges[i - 1].after()
-    })
-    and line.end == line.exchanges[line.exchanges.size - 1].after()
-}
-
 // Looking `depth` turns ahead, no step that's left out would be better for the leader than the one
 // that's taken, and the one that's taken is the better of the two for the follower.
 pub spec fn is_best_play(exchange: Exchange, depth: Int) -> Bool {
@@ -60,7 +33,7 @@ pub spec fn is_best_play(exchange: Exchange, depth: Int) -> Bool {
 // The line lasts `depth` turns, unless the dance ends first. Each turn after the first is best
 // play, looking as far as the last of those turns.
 pub spec fn is_foreseen(line: Line, depth: Size) -> Bool {
-  is_unbroken(line)
+  line.is_unbroken()
     and line.exchanges.size <= depth
     and (line.exchanges.size == depth or line.end.ending() is not none)
     and every i in 1..line.exchanges.size { is_best_play(line.exchanges[i], depth - i) }

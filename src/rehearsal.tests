@@ -2,8 +2,9 @@
 import random { Rng }
 import ./couple { Offer }
 import ./deal
+import ./exchange { Exchange }
 import ./game { Game }
-import ./partner { Exchange, Skill }
+import ./partner { Skill }
 
 // Plays the player's turn by chance.
 pub fn stumble(edit game: Game, edit rng: Rng) -> Exchange {

@@ -1,8 +1,8 @@
 // Finds the decisions that changed a dance's outlook.
 import ./coach { Advice }
 import ./dance { Dance }
+import ./exchange { Exchange }
 import ./outlook { Outlook, Solver }
-import ./partner { Exchange }
 
 pub type Decision = offer | choice
 

@@ -1,5 +1,6 @@
 // Carries out each line that the player types. Other modules word the answers. It uses no ports.
 import ./command { Command }
+import ./couple { Step }
 import ./deal
 import ./game { Game }
 import ./help
@@ -10,7 +11,6 @@ import ./partner { Skill }
 import ./refusal { Refusal }
 import ./review
 import ./why
-import ./couple { Step }
 
 pub type Session {
   train: u32,

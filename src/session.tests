@@ -1,8 +1,8 @@
 import ./corridor { Occupant }
-import ./partner { Exchange }
+import ./exchange { Exchange }
 import ./rehearsal { Rehearsal, rehearse }
 import ./sketch { sketched }
-import ./typing { after_typing, losing_moves }
+import ./typing { after_typing }
 import ./view
 
 fn dancing(sketch: Str, skill: Skill = :novice) -> Session {

@@ -1,7 +1,7 @@
 // The partner's account of its plan. It prints what was kept from the search, and searches no more.
 import ./dance { Dance }
+import ./exchange { Exchange, Line }
 import ./game { Game }
-import ./partner { Exchange, Line }
 import ./view
 
 fn describe(exchange: Exchange) -> List<Text> {
