@@ -3,7 +3,7 @@
 pub const length = 19
 pub const width = 3
 
-// These are directions on the printed plan, which has the observation deck on the left.
+// These are directions in the drawn corridor, which has the observation deck on the left.
 pub table Direction | columns: Int | rows: Int {
   up                | 0            | -1
   dining            | 1            | 0

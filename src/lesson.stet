@@ -70,7 +70,7 @@ fn imagined_scene(end: Dance) -> List<Text> {
     :station(none) => "It would be a draw at the station."
   }
 
-  view.plan(end) + [verdict]
+  view.drawing(end) + [verdict]
 }
 
 // Each line is marked, so that no part of a long answer can be taken for the real dance.

@@ -275,12 +275,12 @@ fn expected_scene(end: Dance) -> List<Text> {
   if end.turn == 17 {
     result =
       ["Your partner would win", "It would be a draw", "You would win"][end.ground(:you).sign() + 1]
-    return view.plan(end) + ["{result} at the station."]
+    return view.drawing(end) + ["{result} at the station."]
   }
 
   if end.legal_steps().size >= 2 { return narration.decision(end, end.legal_steps()) }
   who = if end.turn % 2 == 1 { "You" } else { "Your partner" }
-  view.plan(end) + ["{who} would forfeit on turn {end.turn}, since {narration.shortage(end)}."]
+  view.drawing(end) + ["{who} would forfeit on turn {end.turn}, since {narration.shortage(end)}."]
 }
 
 test "from any turn of a dance to any later one, try shows what really happened" {

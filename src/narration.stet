@@ -79,7 +79,7 @@ pub fn shortage(position: Dance) -> Text {
 // Everything that the player needs for the next decision.
 pub fn scene(game: Game) -> List<Text> {
   position = game.position
-  if position.ending() is some(how) { return view.plan(position) + ending(position, how) }
+  if position.ending() is some(how) { return view.drawing(position) + ending(position, how) }
 
   match game.partners_offer() {
     some(offer) => decision(position, [offer.first, offer.second])

@@ -85,9 +85,9 @@ fn expected_card(position: Dance, step: Step) -> List<Text> {
   gain = next.ground(:you) - position.ground(:you)
   var lines: List<Text> = ["{step} {if gain > 0 { "+" } else { "" }}{gain}"]
 
-  // The picture is cut from the plan that the player would see next, and is blank past its ends.
+  // The picture is cut from the drawing that the player would see next, and is blank past its ends.
   leftmost = min(position.couple.square(:you).column, position.couple.square(:partner).column)
-  for row in view.plan(next)[1..4] {
+  for row in view.drawing(next)[1..4] {
     squares = List.filled_by(7, offset => leftmost - 3 + offset).map(column => {
       if 0 <= column < 19 { "{Char(row[9 + 3 * column])}" } else { " " }
     })
@@ -207,7 +207,7 @@ test "every dance ends with its last position and the right verdict" {
   }
 
   lines = scene(game)
-  expect lines[..6] == view.plan(position) + [reason]
+  expect lines[..6] == view.drawing(position) + [reason]
   expect lines.size == 7 and lines[6].ends_with(verdict)
   expect prompt(game) == "Type review, undo, again, why or quit."
 }

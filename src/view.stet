@@ -29,7 +29,7 @@ fn symbol(position: Dance, square: Square) -> Char {
   }
 }
 
-fn plan_row(position: Dance, row: Int) -> Text {
+fn drawn_row(position: Dance, row: Int) -> Text {
   var text = ""
   for column in 0..corridor.length {
     square = Square { column, row }
@@ -42,13 +42,13 @@ fn plan_row(position: Dance, row: Int) -> Text {
 }
 
 // The marks in the walls show the column where the dance began.
-pub fn plan(position: Dance) -> List<Text> {
+pub fn drawing(position: Dance) -> List<Text> {
   windows = "===".repeat(dance.start_column)
   [
     "       +{windows}=v={windows}+",
-    "       |{plan_row(position, 0)}|",
-    "DECK < |{plan_row(position, 1)}| > DINING",
-    "       |{plan_row(position, 2)}|",
+    "       |{drawn_row(position, 0)}|",
+    "DECK < |{drawn_row(position, 1)}| > DINING",
+    "       |{drawn_row(position, 2)}|",
     "       +{windows}=^={windows}+",
   ]
 }
@@ -75,7 +75,7 @@ fn bends_to_come(position: Dance) -> Text {
 
 pub fn overview(position: Dance) -> List<Text> {
   heading = "Turn {position.turn} of {dance.turns}. {standing(position)}"
-  [heading] + plan(position) + [bends_to_come(position)]
+  [heading] + drawing(position) + [bends_to_come(position)]
 }
 
 // Shows the couple's surroundings once the step, its nudge and any bend are over.

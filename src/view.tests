@@ -1,7 +1,7 @@
 import ./dance { Turn }
 import ./sketch { sketched }
 
-test "the overview has the turn, the standing, the plan and the bends" {
+test "the overview has the turn, the standing, the corridor and the bends" {
   expect overview(sketched("t.#.. .YP.c m...n", turn: 3, bend: :top)).join("\n") == """
     Turn 3 of 16. You're 1 pace behind.
            +============================v============================+

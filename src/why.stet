@@ -56,7 +56,7 @@ pub fn explain(game: Game) -> List<Text> {
   turn = plan.chose.exchanges[0].before.turn
   var lines: List<Text> = ["Your partner murmurs, \"This is what I foresaw on turn {turn}:"]
   for exchange in plan.chose.exchanges { lines.append(describe(exchange)) }
-  lines.append(view.plan(plan.chose.end))
+  lines.append(view.drawing(plan.chose.end))
   lines.push("That ends with {outcome(plan.chose)}.")
 
   if plan.chose.exchanges.get(1) is some(own_lead)

@@ -108,7 +108,7 @@ test "whenever it's asked, why tells the whole plan behind the partner's last mo
 
     var expected: List<Text> = ["Your partner murmurs, \"This is what I foresaw on turn {turn}:"]
     for exchange in plan.chose.exchanges { expected.append(expected_turn(exchange)) }
-    expected.append(squeezed(view.plan(plan.chose.end)))
+    expected.append(squeezed(view.drawing(plan.chose.end)))
     expected.push("That ends with {expected_outcome(plan.chose.end)}.")
     if turns_danced > turn and games[turns_danced].position != plan.chose.exchanges[1].after() {
       expected.push("But you surprised me on turn {turns_danced}.")
