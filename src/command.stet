@@ -34,32 +34,32 @@ fn parse_undo(words: [Str]) -> Command {
   }
 }
 
-fn parse_partner(words: [Str]) -> Command {
-  match words {
-    [] => :partner(none)
-    [word] if Skill.from_name(word) is some(skill) => :partner(skill)
-    else => fail Refusal.malformed_partner
-  }
+fn parse_try(words: [Str]) -> Command {
+  steps = parse_steps(words) else fail Refusal.malformed_try
+  if steps.is_empty() { fail Refusal.malformed_try }
+  :imagine(steps)
 }
 
-// A blank line is a list of no steps.
-pub fn parse(line: Str) -> Command {
-  text = line.lower_ascii().replace(",", " ")
-  if Keyword.from_name(text.trim()) is some(keyword) { return :keyword(keyword) }
+// The rule for `partner` is that anything but a skill beside it is refused, and that includes a
+// comma. So this reads the whole line, with its commas still in place.
+fn parse_partner(line: Str) -> Command {
+  rest = line.trim().strip_prefix("partner") else fail Refusal.malformed_partner
+  if rest.is_empty() { return :partner(none) }
+  :partner(Skill.from_name(rest.trim()) else fail Refusal.malformed_partner)
+}
 
-  words = text.words().list()
+// A comma counts as a space, so that steps can be listed as in "walk, side". A blank line is a list
+// of no steps.
+pub fn parse(line: Str) -> Command {
+  lowered = line.lower_ascii()
+  spaced = lowered.replace(",", " ")
+  if Keyword.from_name(spaced.trim()) is some(keyword) { return :keyword(keyword) }
+
+  words = spaced.words().list()
   match words {
     ["undo", ..] => parse_undo(words[1..])
-    ["partner", ..] => if line.contains(",") {
-      fail Refusal.malformed_partner
-    } else {
-      parse_partner(words[1..])
-    }
-    ["try", ..] => if parse_steps(words[1..]) is some(steps) and not steps.is_empty() {
-      :imagine(steps)
-    } else {
-      fail Refusal.malformed_try
-    }
+    ["try", ..] => parse_try(words[1..])
+    ["partner", ..] => parse_partner(lowered)
     else => :steps(parse_steps(words) else fail Refusal.unknown_command)
   }
 }
