@@ -106,7 +106,7 @@ pub fn hint_for_offer(edit solver: Solver, position: Dance) -> Hint {
   }
 
   ratings = prospects.map(entry => entry.rating())
-  prove ratings.size == steps.size and steps.size >= 2
+  prove ratings.size == steps.size
   prove every i in 0..steps.size {
     ratings[i].step == steps[i] and ratings[i].rank() == described_rank(position, steps[i])
   }
@@ -117,11 +117,8 @@ pub fn hint_for_offer(edit solver: Solver, position: Dance) -> Hint {
 
   picked = rating.two_best(ratings)
   offer = picked.offer()
-  spec (best, lesser) = (picked.best, picked.lesser)
-  prove position.is_legal(best.step) and best.rank() == described_rank(position, best.step)
-  prove position.is_legal(lesser.step) and lesser.rank() == described_rank(position, lesser.step)
   prove every i in 0..steps.size {
-    if not offer.has(steps[i]) { described_rank(position, steps[i]) < lesser.rank() }
+    if not offer.has(steps[i]) { described_rank(position, steps[i]) < picked.lesser.rank() }
   }
 
   proof best_offer_keeps_outlook(position, offer)

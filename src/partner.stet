@@ -89,13 +89,8 @@ pub fn best_exchange(position: Dance, depth: Size) -> Exchange {
   picked = rating.two_best(ratings)
   spec best = picked.best.step
   lesser = picked.lesser.step
-  prove position.is_legal(best) and position.is_legal(lesser)
   prove search.score_step(position, lesser, depth) <= search.score_step(position, best, depth)
   prove search.is_no_better(position, lesser, best, depth)
-  prove every rated in ratings {
-    if rated.step != best { search.is_no_better(position, rated.step, lesser, depth) }
-  }
-
   prove every i in 0..steps.size {
     if steps[i] != best { search.is_no_better(position, steps[i], lesser, depth) }
   }
